@@ -1,0 +1,21 @@
+# Notes
+
+## Open questions
+- **Does a veto hold down the generous category too?** Here it does. The textbook's optimistic
+  procedure (ELECTRE TRI) lets a vetoed item past a boundary when its strengths keep the profile
+  from outranking it, so a low price could make up for a terrible safety record. SPEC.md says that
+  no strength offsets a veto, so a vetoed boundary stops both categories.
+- **Does a shortfall of exactly the veto gap veto?** Here it does, as the safer reading. A shortfall
+  of exactly the margin still agrees.
+- **Can a criterion partly agree?** Not here. SPEC.md gives margins and veto gaps but no preference
+  thresholds, so a criterion's whole weight goes to one side.
+
+## Rules that must always hold
+1. A veto blocks a boundary however much weight is in favor, for both categories.
+2. Improving an item on any criterion never lowers either of its categories.
+3. An item's category never depends on which other items are being graded.
+4. An item clears a boundary exactly when enough weight agrees and nothing vetoes. Rounding never
+   decides a tie.
+5. The generous category is never below the cautious one.
+6. The explanation is true: each criterion is on the right side, and the result changes at the
+   reported agreement levels and nowhere else.
