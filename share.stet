@@ -1,0 +1,45 @@
+// Exact fractions of the total weight. A committee's "two thirds" has no decimal form, and rounding
+// it would decide ties.
+
+// A fraction from 0 to 1. It's kept in lowest terms, so `==` compares by value.
+pub type Share { pub readonly part: Int, pub readonly whole: Int }
+  where 0 <= part <= whole and whole > 0
+
+pub Share is Equal
+
+pub data InvalidShare { part: Int, whole: Int }
+
+pub InvalidShare is Shown {
+  fn text(self) -> Text { "{@part}/{@whole} isn't a fraction from 0 to 1" }
+}
+
+// Returns `part` out of `whole`, as in `Share(2, 3)`.
+pub fn Share.new(part: Int, whole: Int) -> Share fails InvalidShare {
+  if not (0 <= part <= whole and whole > 0) { fail InvalidShare { part, whole } }
+  reduced(part, whole)
+}
+
+pub fn Share.percent(percent: Int) -> Share fails InvalidShare { Share.new(percent, 100) }
+
+// Like `Share.new`, for numbers that the package has worked out itself.
+pub fn reduced(part: Int, whole: Int) -> Share {
+  require 0 <= part <= whole and whole > 0
+
+  divisor = part.gcd(whole)
+  Share { part: part / divisor, whole: whole / divisor }
+}
+
+// Whether this share is at least as large as `other`.
+pub fn Share.reaches(self, other: Share) -> Bool {
+  i128(@part) * other.whole >= i128(other.part) * @whole
+}
+
+// Returns an approximation from 0 to 1, as for a chart. Use `reaches` to compare shares.
+pub fn Share.to_float(self) -> F64 { F64(@part) / F64(@whole) }
+
+// A share never prints rounded. It's "60%" if it's a whole percentage, and otherwise like "2/3".
+pub Share is Shown {
+  fn text(self) -> Text {
+    if 100 % @whole == 0 { "{@part * (100 / @whole)}%" } else { "{@part}/{@whole}" }
+  }
+}

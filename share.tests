@@ -1,0 +1,25 @@
+test "equal fractions are equal shares" {
+  expect Share(6, 10) == Share.percent(60)
+  expect Share(0, 7) == Share(0, 1)
+  expect Share(2, 3) != Share.percent(67)
+}
+
+test "a share is from 0 to 1" {
+  (part, whole) = each((-1, 2), (3, 2), (0, 0), (-1, -2))
+  expect Share(part, whole) fails InvalidShare { .. }
+}
+
+test "shares compare exactly, even where floats can't tell them apart" {
+  expect Share(2, 3).reaches(Share(4, 6))
+  expect Share(2, 3).reaches(Share.percent(66)) and not Share(2, 3).reaches(Share.percent(67))
+
+  most = Int.max_value()
+  expect Share(most - 1, most).reaches(Share(most - 2, most - 1))
+  expect not Share(most - 2, most - 1).reaches(Share(most - 1, most))
+}
+
+expect "{Share(0, 3)} {Share(3, 5)} {Share(2, 3)} {Share(1, 8)} {Share(4, 4)}"
+  == "0% 60% 2/3 1/8 100%"
+
+expect "{InvalidShare { part: 3, whole: 2 }}" == "3/2 isn't a fraction from 0 to 1"
+expect Share(1, 4).to_float() == 0.25
