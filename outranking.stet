@@ -3,7 +3,13 @@
 
 pub module
 
+import ./criterion
 import ./share
+import ./vote
 
+pub type Amount = criterion.Amount
+pub type Criterion = criterion.Criterion
+pub type Direction = criterion.Direction
 pub type Share = share.Share
 pub type InvalidShare = share.InvalidShare
+pub type Vote = vote.Vote

@@ -1,0 +1,36 @@
+// A criterion, and where it stands when one score is held against another.
+
+// Scores, weights, margins and veto gaps are exact decimals. With floats, 0.8 - 0.7 would exceed a
+// margin of 0.1.
+pub type Amount = Decimal(6)
+
+pub type Direction = higher | lower
+
+pub data Criterion {
+  name: Text,
+  // Only the proportions of the weights matter. A criterion that weighs 0 can still veto.
+  weight: Amount,
+  better: Direction = :higher,
+  // A score that's worse by no more than this counts as just as good.
+  margin: Amount = 0,
+  // A score that's worse by this much or more vetoes. It has to be larger than the margin.
+  veto_gap: Amount? = none,
+}
+
+internal type Stance = agrees | objects | vetoes
+
+// Says what this criterion makes of the statement "`score` is at least as good as `reference`".
+internal fn Criterion.stance(self, score: Amount, reference: Amount) -> Stance {
+  shortfall = @shortfall(score, reference)
+  if @veto_gap is some(gap) and shortfall >= gap.units { return :vetoes }
+  if shortfall <= @margin.units { :agrees } else { :objects }
+}
+
+// Returns how much worse `score` is than `reference`, in an Amount's units, or a negative number if
+// it's better. Two Amounts can be further apart than an Amount holds.
+internal fn Criterion.shortfall(self, score: Amount, reference: Amount) -> i128 {
+  match @better {
+    :higher => i128(reference.units) - score.units
+    :lower => i128(score.units) - reference.units
+  }
+}
