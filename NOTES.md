@@ -19,3 +19,8 @@
 5. The generous category is never below the cautious one.
 6. The explanation is true: each criterion is on the right side, and the result changes at the
    reported agreement levels and nowhere else.
+
+## Other rules
+- Two neighboring profiles may be equal. No item then lands in the category between them.
+- A scheme may have no boundaries, and then every item is in its one category.
+- Names are compared exactly, so "Cost" and "cost" are different criteria.

@@ -4,12 +4,21 @@
 pub module
 
 import ./criterion
+import ./scheme
 import ./share
 import ./vote
 
+// What you give.
 pub type Amount = criterion.Amount
 pub type Criterion = criterion.Criterion
 pub type Direction = criterion.Direction
+pub type Boundary = scheme.Boundary
+pub type Scheme = scheme.Scheme
 pub type Share = share.Share
-pub type InvalidShare = share.InvalidShare
+
+// What you get.
 pub type Vote = vote.Vote
+
+// What's refused.
+pub type InvalidScheme = scheme.InvalidScheme
+pub type InvalidShare = share.InvalidShare

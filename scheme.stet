@@ -1,0 +1,119 @@
+// A committee's criteria, boundaries and agreement level, checked once before anything is graded.
+
+import ./criterion { Amount, Criterion }
+import ./share { Share }
+
+// The lower edge of a category.
+pub data Boundary {
+  // The category that lies just above this boundary.
+  category: Text,
+  // A reference score for each criterion, in the order of the criteria.
+  profile: List<Amount>,
+}
+
+pub type Scheme {
+  pub readonly criteria: List<Criterion>,
+  // The name of the category that's below every boundary.
+  pub readonly lowest: Text,
+  // From the lowest boundary to the highest.
+  pub readonly boundaries: List<Boundary>,
+  // The share of the total weight that has to agree.
+  pub readonly level: Share,
+}
+
+pub type InvalidScheme =
+  | negative_weight(Text)
+  | negative_margin(Text)
+  | veto_within_margin(Text)
+  | no_weight
+  | too_much_weight
+  | repeated_criterion(Text)
+  | repeated_category(Text)
+  | wrong_profile_size(Text)
+  | profile_out_of_order(Text, Text)  // The category, and then the criterion.
+  | zero_level
+
+pub InvalidScheme is Shown {
+  fn text(self) -> Text {
+    match self {
+      :negative_weight(name) => "the weight of {name} is negative"
+      :negative_margin(name) => "the margin of {name} is negative"
+      :veto_within_margin(name) => "the veto gap of {name} has to be larger than its margin"
+      :no_weight => "at least one criterion needs a weight above 0"
+      :too_much_weight => "the weights add up to more than {Amount.units(Int.max_value())}"
+      :repeated_criterion(name) => "two criteria are named {name}"
+      :repeated_category(name) => "two categories are named {name}"
+      :wrong_profile_size(category) =>
+        "the profile of {category} needs one score for each criterion"
+      :profile_out_of_order(category, name) =>
+        "the profile of {category} is worse on {name} than the profile before it"
+      :zero_level => "the agreement level has to be above 0"
+    }
+  }
+}
+
+// Checks a scheme, and fails with the first fault that it finds. List the boundaries from the
+// lowest to the highest.
+pub fn Scheme.new(
+  take criteria: List<Criterion>,
+  take lowest: Text,
+  take boundaries: List<Boundary>,
+  level: Share,
+) -> Scheme fails InvalidScheme {
+  check_criteria(criteria)
+  check_profiles(criteria, boundaries)
+
+  // A grade refers to criteria and categories by name, so a repeated one would be ambiguous.
+  if first_repeat(criteria.map(criterion => criterion.name)) is some(name) {
+    fail :repeated_criterion(name)
+  }
+
+  if first_repeat([lowest] + boundaries.map(boundary => boundary.category)) is some(name) {
+    fail :repeated_category(name)
+  }
+
+  // At 0, an item would clear a boundary with nothing in its favor.
+  if level.part == 0 { fail :zero_level }
+
+  Scheme { criteria, lowest, boundaries, level }
+}
+
+fn check_criteria(criteria: [Criterion]) fails InvalidScheme {
+  var total_weight: Amount = 0
+  for criterion in criteria {
+    if criterion.weight < 0 { fail :negative_weight(criterion.name) }
+    if criterion.margin < 0 { fail :negative_margin(criterion.name) }
+    if criterion.veto_gap is some(gap) and gap <= criterion.margin {
+      fail :veto_within_margin(criterion.name)
+    }
+
+    total_weight = total_weight.checked_add(criterion.weight) else fail :too_much_weight
+  }
+
+  if total_weight == 0 { fail :no_weight }
+}
+
+// If profiles crossed, an item could clear one boundary while a lower one vetoes it.
+fn check_profiles(criteria: [Criterion], boundaries: [Boundary]) fails InvalidScheme {
+  for boundary in boundaries {
+    if boundary.profile.size != criteria.size { fail :wrong_profile_size(boundary.category) }
+  }
+
+  for upper in 1..boundaries.size {
+    for at, criterion in criteria {
+      if criterion.shortfall(boundaries[upper].profile[at], boundaries[upper - 1].profile[at]) > 0 {
+        fail :profile_out_of_order(boundaries[upper].category, criterion.name)
+      }
+    }
+  }
+}
+
+fn first_repeat(names: [Text]) -> Text? {
+  var seen = Set<Text>()
+  for name in names {
+    if seen.has(name) { return name }
+    seen.add(name)
+  }
+
+  none
+}

@@ -1,0 +1,55 @@
+const cost = Criterion { name: "cost", weight: 1, better: :lower }
+const safety = Criterion { name: "safety", weight: 1, margin: 2, veto_gap: 10 }
+
+fn with_criteria(criteria: List<Criterion>) -> Scheme { Scheme(criteria, "poor", [], Share(2, 3)) }
+
+fn with_profiles(fair: List<Amount>, good: List<Amount>) -> Scheme {
+  Scheme(
+    [cost, safety],
+    "poor",
+    [Boundary { category: "fair", profile: fair }, Boundary { category: "good", profile: good }],
+    Share(2, 3),
+  )
+}
+
+test "a criterion has to make sense" {
+  expect with_criteria([Criterion { ..cost, weight: -1 }]) fails :negative_weight("cost")
+  expect with_criteria([Criterion { ..cost, margin: -0.5 }]) fails :negative_margin("cost")
+  expect with_criteria([Criterion { ..safety, veto_gap: 2 }]) fails :veto_within_margin("safety")
+  expect with_criteria([cost, safety, cost]) fails :repeated_criterion("cost")
+}
+
+test "the total weight has to be positive, and fit in an Amount" {
+  weightless = Criterion { ..safety, weight: 0 }
+  heaviest = Criterion { ..cost, weight: Amount.units(Int.max_value()) }
+  expect with_criteria([]) fails :no_weight
+  expect with_criteria([weightless]) fails :no_weight
+  expect with_criteria([heaviest, safety]) fails :too_much_weight
+  expect with_criteria([heaviest, weightless]).criteria.size == 2
+}
+
+test "a profile has a score for each criterion" {
+  expect with_profiles([90], [80, 70]) fails :wrong_profile_size("fair")
+  expect with_profiles([90, 50], [80, 70, 1]) fails :wrong_profile_size("good")
+}
+
+test "a profile may tie with the one before it, but not be worse, even within the margin" {
+  expect with_profiles([90, 50], [80, 70]).boundaries.size == 2
+  expect with_profiles([90, 50], [90, 50]).boundaries.size == 2
+  expect with_profiles([90, 50], [91, 70]) fails :profile_out_of_order("good", "cost")
+  expect with_profiles([90, 50], [80, 49]) fails :profile_out_of_order("good", "safety")
+}
+
+test "categories have different names" {
+  boundary = Boundary { category: "fair", profile: [1] }
+  expect Scheme([cost], "fair", [boundary], Share(1, 2)) fails :repeated_category("fair")
+  expect Scheme([cost], "poor", [boundary, boundary], Share(1, 2)) fails :repeated_category("fair")
+}
+
+expect Scheme([cost], "poor", [], Share(0, 1)) fails :zero_level
+
+test "a refusal says what to mend" {
+  expect "{InvalidScheme.profile_out_of_order("good", "cost")}"
+    == "the profile of good is worse on cost than the profile before it"
+  expect "{InvalidScheme.too_much_weight}" == "the weights add up to more than 9223372036854.775807"
+}
