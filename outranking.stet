@@ -3,7 +3,9 @@
 
 pub module
 
+import ./comparison
 import ./criterion
+import ./grade
 import ./scheme
 import ./share
 import ./vote
@@ -17,8 +19,13 @@ pub type Scheme = scheme.Scheme
 pub type Share = share.Share
 
 // What you get.
+pub type Grade = grade.Grade
+pub type Category = grade.Category
+pub type Comparison = comparison.Comparison
+pub type Outcome = comparison.Outcome
 pub type Vote = vote.Vote
 
 // What's refused.
 pub type InvalidScheme = scheme.InvalidScheme
 pub type InvalidShare = share.InvalidShare
+pub type WrongScoreCount = scheme.WrongScoreCount

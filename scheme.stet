@@ -1,7 +1,10 @@
 // A committee's criteria, boundaries and agreement level, checked once before anything is graded.
 
+import ./comparison { Comparison }
 import ./criterion { Amount, Criterion }
+import ./grade { Category, Grade }
 import ./share { Share }
+import ./vote
 
 // The lower edge of a category.
 pub data Boundary {
@@ -13,9 +16,8 @@ pub data Boundary {
 
 pub type Scheme {
   pub readonly criteria: List<Criterion>,
-  // The name of the category that's below every boundary.
-  pub readonly lowest: Text,
-  // From the lowest boundary to the highest.
+  // Both go from the lowest to the highest. Boundary 0 lies between categories 0 and 1.
+  pub readonly categories: List<Category>,
   pub readonly boundaries: List<Boundary>,
   // The share of the total weight that has to agree.
   pub readonly level: Share,
@@ -52,8 +54,8 @@ pub InvalidScheme is Shown {
   }
 }
 
-// Checks a scheme, and fails with the first fault that it finds. List the boundaries from the
-// lowest to the highest.
+// Checks a scheme, and fails with the first fault that it finds. `lowest` names the category that's
+// below every boundary. List the boundaries from the lowest to the highest.
 pub fn Scheme.new(
   take criteria: List<Criterion>,
   take lowest: Text,
@@ -68,14 +70,40 @@ pub fn Scheme.new(
     fail :repeated_criterion(name)
   }
 
-  if first_repeat([lowest] + boundaries.map(boundary => boundary.category)) is some(name) {
-    fail :repeated_category(name)
-  }
+  names = [lowest] + boundaries.map(boundary => boundary.category)
+  if first_repeat(names) is some(name) { fail :repeated_category(name) }
 
   // At 0, an item would clear a boundary with nothing in its favor.
   if level.part == 0 { fail :zero_level }
 
-  Scheme { criteria, lowest, boundaries, level }
+  categories = List.filled_by(names.size, rank => Category { rank, name: names[rank] })
+  Scheme { criteria, categories, boundaries, level }
+}
+
+pub data WrongScoreCount { expected: Size, found: Size }
+
+pub WrongScoreCount is Shown {
+  fn text(self) -> Text {
+    "expected {@expected.with_noun("score", "scores")}, but found {@found}"
+  }
+}
+
+// Grades one item, given its score on each criterion, in the order of the criteria.
+pub fn Scheme.grade(self, scores: [Amount]) -> Grade fails WrongScoreCount uses nothing {
+  if scores.size != @criteria.size {
+    fail WrongScoreCount { expected: @criteria.size, found: scores.size }
+  }
+
+  comparisons = @boundaries.map(boundary => compare(@criteria, scores, boundary))
+  grade.from_comparisons(comparisons, @categories, @level)
+}
+
+fn compare(criteria: [Criterion], scores: [Amount], boundary: Boundary) -> Comparison {
+  Comparison {
+    category: boundary.category,
+    item: vote.hold(criteria, scores, boundary.profile),
+    profile: vote.hold(criteria, boundary.profile, scores),
+  }
 }
 
 fn check_criteria(criteria: [Criterion]) fails InvalidScheme {

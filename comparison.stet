@@ -1,0 +1,35 @@
+// How an item stands against one boundary, and the categories that follow from all of them.
+
+import ./share { Share }
+import ./vote { Vote }
+
+pub data Comparison {
+  // The category that lies just above this boundary.
+  category: Text,
+  // The vote on "the item is at least as good as the profile".
+  item: Vote,
+  // The vote on "the profile is at least as good as the item". Only the generous category uses it.
+  profile: Vote,
+}
+
+// A boundary is `undecided` when neither vote passes: the item is better in some ways and worse in
+// others. That stops the cautious category, but not the generous one.
+pub type Outcome = cleared | undecided | fell_short | vetoed
+
+pub fn Comparison.outcome(self, level: Share) -> Outcome {
+  // This comes first, so that a vetoed item never gets the benefit of the doubt. See NOTES.md.
+  if not @item.vetoes.is_empty() { return :vetoed }
+  if @item.passes(level) { return :cleared }
+  if @profile.passes(level) { :fell_short } else { :undecided }
+}
+
+// Returns how many boundaries the item passes, from the lowest, before one that it doesn't clear.
+pub fn cautious_rank(comparisons: [Comparison], level: Share) -> Size {
+  comparisons.find_where(comparison => comparison.outcome(level) != :cleared) else comparisons.size
+}
+
+// The same, but an undecided boundary is passed too.
+pub fn generous_rank(comparisons: [Comparison], level: Share) -> Size {
+  comparisons.find_where(comparison => comparison.outcome(level) is :fell_short | :vetoed)
+    else comparisons.size
+}
