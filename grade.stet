@@ -16,7 +16,16 @@ pub data Grade {
   generous: Category,
   // One for each boundary, from the lowest to the highest.
   comparisons: List<Comparison>,
+  // What the categories would be at any other agreement level. The bands run from 0 to 1 with no
+  // gaps, and at least one of the categories changes from each to the next.
+  bands: List<Band>,
 }
+
+// A range of agreement levels that all give an item the same categories.
+pub data Band { above: Share, up_to: Share, cautious: Category, generous: Category }
+
+// A band includes its upper end, but not its lower one.
+pub fn Band.has(self, level: Share) -> Bool { @up_to.reaches(level) and not @above.reaches(level) }
 
 pub fn from_comparisons(
   take comparisons: List<Comparison>,
@@ -28,6 +37,39 @@ pub fn from_comparisons(
   Grade {
     cautious: categories[comparison.cautious_rank(comparisons, level)],
     generous: categories[comparison.generous_rank(comparisons, level)],
+    bands: find_bands(comparisons, categories),
     comparisons,
   }
+}
+
+// A vote only changes its result where the level passes its agreement, so it's enough to grade the
+// item at each agreement, and at 1.
+fn find_bands(comparisons: [Comparison], categories: [Category]) -> List<Band> {
+  var bands = List<Band>(), above = share.zero
+  while not above.reaches(share.one) {
+    up_to = next_agreement(comparisons, above)
+    cautious = categories[comparison.cautious_rank(comparisons, up_to)]
+    generous = categories[comparison.generous_rank(comparisons, up_to)]
+    if edit bands.last() is some(last) and last.cautious == cautious and last.generous == generous {
+      last.up_to = up_to
+    } else {
+      bands.push(Band { above, up_to, cautious, generous })
+    }
+
+    above = up_to
+  }
+
+  bands
+}
+
+// Returns the smallest agreement of any vote that's more than `above`, or 1 if there's none.
+fn next_agreement(comparisons: [Comparison], above: Share) -> Share {
+  var next = share.one
+  for each in comparisons {
+    for agreement in [each.item.agreement, each.profile.agreement] {
+      if not above.reaches(agreement) and next.reaches(agreement) { next = agreement }
+    }
+  }
+
+  next
 }

@@ -23,6 +23,7 @@ pub type Grade = grade.Grade
 pub type Category = grade.Category
 pub type Comparison = comparison.Comparison
 pub type Outcome = comparison.Outcome
+pub type Band = grade.Band
 pub type Vote = vote.Vote
 
 // What's refused.

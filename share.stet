@@ -7,6 +7,9 @@ pub type Share { pub readonly part: Int, pub readonly whole: Int }
 
 pub Share is Equal
 
+pub const zero = Share { part: 0, whole: 1 }
+pub const one = Share { part: 1, whole: 1 }
+
 pub data InvalidShare { part: Int, whole: Int }
 
 pub InvalidShare is Shown {

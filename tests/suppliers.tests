@@ -95,3 +95,32 @@ test "with no boundaries, there's one category" {
   grade = Scheme([Criterion { name: "cost", weight: 1 }], "all", [], Share(1, 2)).grade([5])
   expect grade.cautious.name == "all" and grade.generous.name == "all"
 }
+
+fn bands(scores: [Amount]) -> List<Text> {
+  suppliers(Share.percent(70))
+    .grade(scores).bands
+    .map(band => "{band.above} to {band.up_to}: {band.cautious.name} {band.generous.name}")
+}
+
+test "the bands show where each category changes" {
+  // Against the upper profile, the item has cost and safety, and the profile has only quality.
+  expect bands([90, 7, 90]) == ["0% to 65%: preferred preferred", "65% to 100%: approved preferred"]
+}
+
+test "a higher level can raise the generous category, since the profile needs it too" {
+  expect bands([90, 7, 80]) == [
+    "0% to 40%: preferred preferred",
+    "40% to 60%: approved approved",
+    "60% to 100%: approved preferred",
+  ]
+}
+
+test "no level lifts a veto" {
+  expect bands([1, 10, 40]) == ["0% to 100%: rejected rejected"]
+}
+
+test "a band includes its upper end only" {
+  [lower, upper] = suppliers(Share.percent(70)).grade([90, 7, 90]).bands else panic("two bands")
+  expect lower.has(Share.percent(65)) and not upper.has(Share.percent(65))
+  expect upper.has(Share.percent(100)) and not lower.has(Share.percent(0))
+}
