@@ -3,6 +3,7 @@
 import ./comparison { Comparison }
 import ./criterion { Amount, Criterion }
 import ./grade { Category, Grade }
+import ./rules
 import ./share { Share }
 import ./vote
 
@@ -22,6 +23,7 @@ pub type Scheme {
   // The share of the total weight that has to agree.
   pub readonly level: Share,
 }
+  claim rules.are_sound(@criteria)
 
 pub type InvalidScheme =
   | negative_weight(Text)
@@ -99,6 +101,8 @@ pub fn Scheme.grade(self, scores: [Amount]) -> Grade fails WrongScoreCount uses 
 }
 
 fn compare(criteria: [Criterion], scores: [Amount], boundary: Boundary) -> Comparison {
+  proved require rules.are_sound(criteria)
+
   Comparison {
     category: boundary.category,
     item: vote.hold(criteria, scores, boundary.profile),
@@ -107,8 +111,12 @@ fn compare(criteria: [Criterion], scores: [Amount], boundary: Boundary) -> Compa
 }
 
 fn check_criteria(criteria: [Criterion]) fails InvalidScheme {
+  claim succeeds == rules.are_sound(criteria)
+
   var total_weight: Amount = 0
-  for criterion in criteria {
+  for at, criterion in criteria {
+    invariant total_weight.units == rules.total_weight(criteria[..at])
+
     if criterion.weight < 0 { fail :negative_weight(criterion.name) }
     if criterion.margin < 0 { fail :negative_margin(criterion.name) }
     if criterion.veto_gap is some(gap) and gap <= criterion.margin {

@@ -18,6 +18,9 @@ pub InvalidShare is Shown {
 
 // Returns `part` out of `whole`, as in `Share(2, 3)`.
 pub fn Share.new(part: Int, whole: Int) -> Share fails InvalidShare {
+  claim succeeds == (0 <= part <= whole and whole > 0)
+  claim if succeeds { result.part * whole == part * result.whole }
+
   if not (0 <= part <= whole and whole > 0) { fail InvalidShare { part, whole } }
   reduced(part, whole)
 }
@@ -27,6 +30,7 @@ pub fn Share.percent(percent: Int) -> Share fails InvalidShare { Share.new(perce
 // Like `Share.new`, for numbers that the package has worked out itself.
 pub fn reduced(part: Int, whole: Int) -> Share {
   require 0 <= part <= whole and whole > 0
+  claim result.part * whole == part * result.whole
 
   divisor = part.gcd(whole)
   Share { part: part / divisor, whole: whole / divisor }
@@ -34,6 +38,8 @@ pub fn reduced(part: Int, whole: Int) -> Share {
 
 // Whether this share is at least as large as `other`.
 pub fn Share.reaches(self, other: Share) -> Bool {
+  claim result == (@part * other.whole >= other.part * @whole)
+
   i128(@part) * other.whole >= i128(other.part) * @whole
 }
 

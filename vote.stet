@@ -1,6 +1,7 @@
 // The criteria's vote on whether one list of scores is at least as good as another.
 
 import ./criterion { Amount, Criterion }
+import ./rules
 import ./share { Share }
 
 // Each criterion is named in either `in_favor` or `against`, in the order that they were given.
@@ -16,14 +17,25 @@ pub data Vote {
 // Whether enough weight agrees and nothing vetoes.
 pub fn Vote.passes(self, level: Share) -> Bool { @vetoes.is_empty() and @agreement.reaches(level) }
 
-// Votes on "`scores` is at least as good as `reference`". No weight may be negative, and their
-// total has to be positive and fit in an Amount.
+// Votes on "`scores` is at least as good as `reference`".
 pub fn hold(criteria: [Criterion], scores: [Amount], reference: [Amount]) -> Vote {
   require scores.size == criteria.size, reference.size == criteria.size
+  proved require rules.are_sound(criteria)
+  claim result.is_true_of(criteria, scores, reference)
 
   var in_favor = List<Text>(), against = List<Text>(), vetoes = List<Text>()
   var agreeing_weight = 0, total_weight = 0
   for at, criterion in criteria {
+    invariant total_weight == rules.total_weight(criteria[..at])
+    invariant agreeing_weight == rules.agreeing_weight(criteria, scores, reference, at)
+    invariant 0 <= agreeing_weight <= total_weight
+    invariant in_favor
+      == rules.names(criteria, at, i => rules.agrees(criteria, scores, reference, i))
+    invariant against
+      == rules.names(criteria, at, i => not rules.agrees(criteria, scores, reference, i))
+    invariant vetoes == rules.names(criteria, at, i => rules.vetoes(criteria, scores, reference, i))
+    invariant (vetoes.size > 0) == any i in 0..at { rules.vetoes(criteria, scores, reference, i) }
+
     total_weight += criterion.weight.units
     match criterion.stance(scores[at], reference[at]) {
       :agrees => {
@@ -39,4 +51,14 @@ pub fn hold(criteria: [Criterion], scores: [Amount], reference: [Amount]) -> Vot
   }
 
   Vote { agreement: share.reduced(agreeing_weight, total_weight), in_favor, against, vetoes }
+}
+
+// Whether this is the vote that the rules give on "`a` is at least as good as `b`".
+pub spec fn Vote.is_true_of(self, criteria: [Criterion], a: [Amount], b: [Amount]) -> Bool {
+  @agreement.part * rules.total_weight(criteria)
+      == rules.agreeing_weight(criteria, a, b, criteria.size) * @agreement.whole
+    and @in_favor == rules.names(criteria, criteria.size, i => rules.agrees(criteria, a, b, i))
+    and @against == rules.names(criteria, criteria.size, i => not rules.agrees(criteria, a, b, i))
+    and @vetoes == rules.names(criteria, criteria.size, i => rules.vetoes(criteria, a, b, i))
+    and (@vetoes.size > 0) == rules.is_vetoed(criteria, a, b)
 }
