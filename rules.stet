@@ -2,6 +2,7 @@
 // is built, and nothing here calls the code that it describes.
 
 import ./criterion { Amount, Criterion }
+import ./scheme { Boundary, Scheme }
 import ./share { Share }
 
 pub spec fn worse_by(criterion: Criterion, score: Amount, reference: Amount) -> Int {
@@ -64,5 +65,51 @@ pub spec fn are_sound(criteria: [Criterion]) -> Bool {
     criterion.weight >= 0
       and criterion.margin >= 0
       and (if criterion.veto_gap is some(gap) { gap > criterion.margin })
+  }
+}
+
+// Whether `a` is no worse than `b` on any criterion, without the help of margins.
+pub spec fn dominates(criteria: [Criterion], a: [Amount], b: [Amount]) -> Bool {
+  a.size == criteria.size
+    and b.size == criteria.size
+    and every at in 0..criteria.size { worse_by(criteria[at], a[at], b[at]) <= 0 }
+}
+
+pub spec fn are_ordered(criteria: [Criterion], boundaries: [Boundary]) -> Bool {
+  (every boundary in boundaries { boundary.profile.size == criteria.size })
+    and every upper in 1..boundaries.size {
+      dominates(criteria, boundaries[upper].profile, boundaries[upper - 1].profile)
+    }
+}
+
+pub spec fn clears(scheme: Scheme, scores: [Amount], level: Share, boundary: Int) -> Bool {
+  0 <= boundary < scheme.boundaries.size
+    and outranks(scheme.criteria, scores, scheme.boundaries[boundary].profile, level)
+}
+
+// A boundary stops the generous category if it vetoes the item, or if its profile outranks the item
+// and not the other way around.
+pub spec fn stops(scheme: Scheme, scores: [Amount], level: Share, boundary: Int) -> Bool {
+  if not (0 <= boundary < scheme.boundaries.size) { return false }
+  profile = scheme.boundaries[boundary].profile
+  is_vetoed(scheme.criteria, scores, profile)
+    or (outranks(scheme.criteria, profile, scores, level)
+      and not outranks(scheme.criteria, scores, profile, level))
+}
+
+pub spec fn is_cautious_rank(scheme: Scheme, scores: [Amount], level: Share, rank: Int) -> Bool {
+  0 <= rank <= scheme.boundaries.size
+    and not clears(scheme, scores, level, rank)
+    and every boundary in 0..rank { clears(scheme, scores, level, boundary) }
+}
+
+pub spec fn is_generous_rank(scheme: Scheme, scores: [Amount], level: Share, rank: Int) -> Bool {
+  (rank == scheme.boundaries.size or stops(scheme, scores, level, rank))
+    and every boundary in 0..rank { not stops(scheme, scores, level, boundary) }
+}
+
+pub spec fn are_distinct(texts: [Text]) -> Bool {
+  every later in 0..texts.size {
+    every earlier in 0..later { texts[earlier] != texts[later] }
   }
 }

@@ -23,7 +23,10 @@ pub type Scheme {
   // The share of the total weight that has to agree.
   pub readonly level: Share,
 }
-  claim rules.are_sound(@criteria)
+  claim rules.are_sound(@criteria) and rules.are_ordered(@criteria, @boundaries)
+  claim @level.part > 0
+  claim @categories.size == @boundaries.size + 1
+  claim every rank, category in @categories { category.rank == rank }
 
 pub type InvalidScheme =
   | negative_weight(Text)
@@ -64,6 +67,22 @@ pub fn Scheme.new(
   take boundaries: List<Boundary>,
   level: Share,
 ) -> Scheme fails InvalidScheme {
+  claim succeeds
+    == (rules.are_sound(old criteria)
+      and rules.are_ordered(old criteria, old boundaries)
+      and rules.are_distinct((old criteria).map(criterion => criterion.name))
+      and rules.are_distinct([old lowest] + (old boundaries).map(boundary => boundary.category))
+      and level.part > 0)
+  claim if succeeds {
+    result.criteria == old criteria
+      and result.boundaries == old boundaries
+      and result.level == level
+      and result.categories[0].name == old lowest
+      and every at, boundary in result.boundaries {
+        result.categories[at + 1].name == boundary.category
+      }
+  }
+
   check_criteria(criteria)
   check_profiles(criteria, boundaries)
 
@@ -92,16 +111,30 @@ pub WrongScoreCount is Shown {
 
 // Grades one item, given its score on each criterion, in the order of the criteria.
 pub fn Scheme.grade(self, scores: [Amount]) -> Grade fails WrongScoreCount uses nothing {
+  claim succeeds == (scores.size == @criteria.size)
+  claim if succeeds {
+    rules.is_cautious_rank(self, scores, @level, result.cautious.rank)
+      and rules.is_generous_rank(self, scores, @level, result.generous.rank)
+      and @categories.has(result.cautious)
+      and @categories.has(result.generous)
+  }
+
+  claim if succeeds { @explains(result.comparisons, scores) }
+
   if scores.size != @criteria.size {
     fail WrongScoreCount { expected: @criteria.size, found: scores.size }
   }
 
   comparisons = @boundaries.map(boundary => compare(@criteria, scores, boundary))
+  proof ranks_by_the_rules(self, scores, comparisons, @level)
   grade.from_comparisons(comparisons, @categories, @level)
 }
 
 fn compare(criteria: [Criterion], scores: [Amount], boundary: Boundary) -> Comparison {
   proved require rules.are_sound(criteria)
+  claim result.category == boundary.category
+  claim result.item.is_true_of(criteria, scores, boundary.profile)
+  claim result.profile.is_true_of(criteria, boundary.profile, scores)
 
   Comparison {
     category: boundary.category,
@@ -131,6 +164,8 @@ fn check_criteria(criteria: [Criterion]) fails InvalidScheme {
 
 // If profiles crossed, an item could clear one boundary while a lower one vetoes it.
 fn check_profiles(criteria: [Criterion], boundaries: [Boundary]) fails InvalidScheme {
+  claim succeeds == rules.are_ordered(criteria, boundaries)
+
   for boundary in boundaries {
     if boundary.profile.size != criteria.size { fail :wrong_profile_size(boundary.category) }
   }
@@ -145,11 +180,56 @@ fn check_profiles(criteria: [Criterion], boundaries: [Boundary]) fails InvalidSc
 }
 
 fn first_repeat(names: [Text]) -> Text? {
+  claim (result is none) == rules.are_distinct(names)
+
   var seen = Set<Text>()
-  for name in names {
+  for at, name in names {
+    invariant rules.are_distinct(names[..at])
+    invariant every text: Text { seen.has(text) == names[..at].has(text) }
+
     if seen.has(name) { return name }
     seen.add(name)
   }
 
   none
+}
+
+// Whether these are the true comparisons of an item with each boundary.
+pub spec fn Scheme.explains(self, comparisons: [Comparison], scores: [Amount]) -> Bool {
+  comparisons.size == @boundaries.size and every at, boundary in @boundaries {
+    comparisons[at].category == boundary.category
+      and comparisons[at].item.is_true_of(@criteria, scores, boundary.profile)
+      and comparisons[at].profile.is_true_of(@criteria, boundary.profile, scores)
+  }
+}
+
+proof fn ranks_by_the_rules(
+  scheme: Scheme,
+  scores: [Amount],
+  comparisons: List<Comparison>,
+  level: Share,
+) {
+  require scheme.explains(comparisons, scores)
+  claim rules.is_cautious_rank(scheme, scores, level, comparison.cautious_rank(comparisons, level))
+  claim rules.is_generous_rank(scheme, scores, level, comparison.generous_rank(comparisons, level))
+
+  prove every at, each in comparisons {
+    (each.outcome(level) == :cleared) == rules.clears(scheme, scores, level, at)
+      and (each.outcome(level) is :fell_short | :vetoed) == rules.stops(scheme, scores, level, at)
+  } by {
+    vote.passes_by_the_rules(
+      each.item,
+      scheme.criteria,
+      scores,
+      scheme.boundaries[at].profile,
+      level,
+    )
+    vote.passes_by_the_rules(
+      each.profile,
+      scheme.criteria,
+      scheme.boundaries[at].profile,
+      scores,
+      level,
+    )
+  }
 }
