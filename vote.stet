@@ -62,3 +62,14 @@ pub spec fn Vote.is_true_of(self, criteria: [Criterion], a: [Amount], b: [Amount
     and @vetoes == rules.names(criteria, criteria.size, i => rules.vetoes(criteria, a, b, i))
     and (@vetoes.size > 0) == rules.is_vetoed(criteria, a, b)
 }
+
+pub proof fn passes_by_the_rules(
+  vote: Vote,
+  criteria: [Criterion],
+  a: [Amount],
+  b: [Amount],
+  level: Share,
+) {
+  require rules.are_sound(criteria), vote.is_true_of(criteria, a, b)
+  claim vote.passes(level) == rules.outranks(criteria, a, b, level)
+}

@@ -1,0 +1,104 @@
+// What a committee can rely on, stated about `Scheme.grade` itself. This file is only here for its
+// proofs, and the package's users can't import it.
+
+import ./criterion { Amount, Criterion }
+import ./rules
+import ./scheme { Scheme }
+import ./share { Share }
+
+// One score that's a veto gap short of a profile keeps the item below that boundary, whatever the
+// weights, the level and the other scores are.
+pub proof fn a_veto_blocks(scheme: Scheme, scores: [Amount], boundary: Size, at: Size) {
+  require scores.size == scheme.criteria.size, boundary < scheme.boundaries.size
+  require rules.vetoes(scheme.criteria, scores, scheme.boundaries[boundary].profile, at)
+  claim scheme.grade(scores).cautious.rank <= boundary
+  claim scheme.grade(scores).generous.rank <= boundary
+}
+
+pub proof fn improving_never_lowers(scheme: Scheme, before: [Amount], after: [Amount]) {
+  require rules.dominates(scheme.criteria, after, before)
+  claim scheme.grade(after).cautious.rank >= scheme.grade(before).cautious.rank
+  claim scheme.grade(after).generous.rank >= scheme.grade(before).generous.rank
+
+  prove every at, boundary in scheme.boundaries {
+    (if rules.clears(scheme, before, scheme.level, at) {
+      rules.clears(scheme, after, scheme.level, at)
+    })
+      and (if rules.stops(scheme, after, scheme.level, at) {
+        rules.stops(scheme, before, scheme.level, at)
+      })
+  } by {
+    wider_lead(scheme.criteria, before, boundary.profile, after, boundary.profile, scheme.level)
+    wider_lead(scheme.criteria, boundary.profile, after, boundary.profile, before, scheme.level)
+  }
+}
+
+pub proof fn generous_is_never_lower(scheme: Scheme, scores: [Amount]) {
+  require scores.size == scheme.criteria.size
+  claim scheme.grade(scores).generous.rank >= scheme.grade(scores).cautious.rank
+}
+
+// The code stops at the first boundary that isn't cleared. That never skips a higher one that is.
+pub proof fn cautious_is_above_just_the_cleared(scheme: Scheme, scores: [Amount], boundary: Size) {
+  require scores.size == scheme.criteria.size, boundary < scheme.boundaries.size
+  claim (scheme.grade(scores).cautious.rank > boundary)
+    == rules.clears(scheme, scores, scheme.level, boundary)
+
+  clearing_reaches_down(scheme, scores, boundary)
+}
+
+// Nobody who is as good as a profile on every criterion is denied its category.
+pub proof fn meeting_a_profile_is_enough(scheme: Scheme, scores: [Amount], boundary: Size) {
+  require boundary < scheme.boundaries.size
+  require rules.dominates(scheme.criteria, scores, scheme.boundaries[boundary].profile)
+  claim scheme.grade(scores).cautious.rank > boundary
+
+  unanimous(scheme.criteria, scores, scheme.boundaries[boundary].profile, scheme.criteria.size)
+  clearing_reaches_down(scheme, scores, boundary)
+}
+
+proof fn clearing_reaches_down(scheme: Scheme, scores: [Amount], boundary: Size) {
+  require scores.size == scheme.criteria.size, boundary < scheme.boundaries.size
+  claim if rules.clears(scheme, scores, scheme.level, boundary) {
+    every lower in 0..boundary { rules.clears(scheme, scores, scheme.level, lower) }
+  }
+
+  if boundary > 0 {
+    wider_lead(
+      scheme.criteria,
+      scores,
+      scheme.boundaries[boundary].profile,
+      scores,
+      scheme.boundaries[boundary - 1].profile,
+      scheme.level,
+    )
+    clearing_reaches_down(scheme, scores, boundary - 1)
+  }
+}
+
+// Raising one side of a vote, and lowering the other, can only help it pass.
+proof fn wider_lead(
+  criteria: [Criterion],
+  a: [Amount],
+  b: [Amount],
+  higher_a: [Amount],
+  lower_b: [Amount],
+  level: Share,
+) {
+  require rules.are_sound(criteria)
+  require rules.dominates(criteria, higher_a, a), rules.dominates(criteria, b, lower_b)
+  claim if rules.is_vetoed(criteria, higher_a, lower_b) { rules.is_vetoed(criteria, a, b) }
+  claim if rules.outranks(criteria, a, b, level) {
+    rules.outranks(criteria, higher_a, lower_b, level)
+  }
+
+  prove every count in 0..=criteria.size {
+    rules.agreeing_weight(criteria, a, b, count)
+      <= rules.agreeing_weight(criteria, higher_a, lower_b, count)
+  }
+}
+
+proof fn unanimous(criteria: [Criterion], a: [Amount], b: [Amount], count: Size) {
+  require rules.are_sound(criteria), rules.dominates(criteria, a, b), count <= criteria.size
+  claim rules.agreeing_weight(criteria, a, b, count) == rules.total_weight(criteria[..count])
+}
