@@ -45,11 +45,23 @@ pub fn from_comparisons(
 // A vote only changes its result where the level passes its agreement, so it's enough to grade the
 // item at each agreement, and at 1.
 fn find_bands(comparisons: [Comparison], categories: [Category]) -> List<Band> {
+  require categories.size == comparisons.size + 1
+  claim are_chained(result) and result.last() is some(last) and last.up_to.reaches(share.one)
+  claim every band in result { band.is_right(comparisons, categories) }
+
   var bands = List<Band>(), above = share.zero
   while not above.reaches(share.one) {
+    invariant are_chained(bands)
+    invariant above == if bands.last() is some(last) { last.up_to } else { share.zero }
+    invariant every band in bands { band.is_right(comparisons, categories) }
+
     up_to = next_agreement(comparisons, above)
     cautious = categories[comparison.cautious_rank(comparisons, up_to)]
     generous = categories[comparison.generous_rank(comparisons, up_to)]
+    spec band = Band { above, up_to, cautious, generous }
+    proof steady_between_agreements(band, comparisons, categories)
+    proof if bands.last() is some(last) { joining(last, band, comparisons, categories) }
+
     if edit bands.last() is some(last) and last.cautious == cautious and last.generous == generous {
       last.up_to = up_to
     } else {
@@ -64,12 +76,96 @@ fn find_bands(comparisons: [Comparison], categories: [Category]) -> List<Band> {
 
 // Returns the smallest agreement of any vote that's more than `above`, or 1 if there's none.
 fn next_agreement(comparisons: [Comparison], above: Share) -> Share {
+  claim above.reaches(share.one) or not above.reaches(result)
+  claim has_no_agreement_between(comparisons, above, result)
+
   var next = share.one
-  for each in comparisons {
+  for at, each in comparisons {
+    invariant above.reaches(share.one) or not above.reaches(next)
+    invariant has_no_agreement_between(comparisons[..at], above, next)
+
+    spec before = next
     for agreement in [each.item.agreement, each.profile.agreement] {
       if not above.reaches(agreement) and next.reaches(agreement) { next = agreement }
+    }
+
+    prove before.reaches(next)
+    prove has_no_agreement_between(comparisons[..at], above, next) by {
+      narrowing(comparisons[..at], above, before, next)
     }
   }
 
   next
+}
+
+// The bands start at 0, none is empty, and each starts where the one before it ends, with a change
+// of category.
+pub spec fn are_chained(bands: [Band]) -> Bool {
+  (if bands.size > 0 { bands[0].above.part == 0 })
+    and (every band in bands { not band.above.reaches(band.up_to) })
+    and every at in 1..bands.size {
+      bands[at].above == bands[at - 1].up_to
+        and (bands[at].cautious != bands[at - 1].cautious
+          or bands[at].generous != bands[at - 1].generous)
+    }
+}
+
+spec fn Band.is_right_at(
+  self,
+  level: Share,
+  comparisons: [Comparison],
+  categories: [Category],
+) -> Bool {
+  categories.get(comparison.cautious_rank(comparisons, level)) == @cautious
+    and categories.get(comparison.generous_rank(comparisons, level)) == @generous
+}
+
+spec fn Band.is_right(self, comparisons: [Comparison], categories: [Category]) -> Bool {
+  every level: Share {
+    if @has(level) { @is_right_at(level, comparisons, categories) }
+  }
+}
+
+spec fn has_no_agreement_between(comparisons: [Comparison], low: Share, high: Share) -> Bool {
+  every each in comparisons {
+    (low.reaches(each.item.agreement) or each.item.agreement.reaches(high))
+      and (low.reaches(each.profile.agreement) or each.profile.agreement.reaches(high))
+  }
+}
+
+proof fn narrowing(comparisons: [Comparison], low: Share, high: Share, lower: Share) {
+  require has_no_agreement_between(comparisons, low, high), high.reaches(lower)
+  claim has_no_agreement_between(comparisons, low, lower)
+}
+
+proof fn steady_between_agreements(band: Band, comparisons: [Comparison], categories: [Category]) {
+  require has_no_agreement_between(comparisons, band.above, band.up_to)
+  require band.is_right_at(band.up_to, comparisons, categories)
+  claim band.is_right(comparisons, categories)
+
+  prove every level: Share {
+    if band.has(level) { band.is_right_at(level, comparisons, categories) }
+  } by {
+    if band.has(level) {
+      prove every each in comparisons { each.outcome(level) == each.outcome(band.up_to) } by {
+        same_side(band, level, each.item.agreement)
+        same_side(band, level, each.profile.agreement)
+      }
+    }
+  }
+}
+
+proof fn same_side(band: Band, level: Share, agreement: Share) {
+  require band.has(level), band.above.reaches(agreement) or agreement.reaches(band.up_to)
+  claim agreement.reaches(level) == agreement.reaches(band.up_to)
+}
+
+proof fn joining(lower: Band, upper: Band, comparisons: [Comparison], categories: [Category]) {
+  require lower.is_right(comparisons, categories), upper.is_right(comparisons, categories)
+  require lower.up_to == upper.above
+  require not lower.above.reaches(lower.up_to), not upper.above.reaches(upper.up_to)
+  claim not lower.above.reaches(upper.up_to)
+  claim if lower.cautious == upper.cautious and lower.generous == upper.generous {
+    Band { ..lower, up_to: upper.up_to }.is_right(comparisons, categories)
+  }
 }

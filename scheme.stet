@@ -113,20 +113,36 @@ pub WrongScoreCount is Shown {
 pub fn Scheme.grade(self, scores: [Amount]) -> Grade fails WrongScoreCount uses nothing {
   claim succeeds == (scores.size == @criteria.size)
   claim if succeeds {
-    rules.is_cautious_rank(self, scores, @level, result.cautious.rank)
-      and rules.is_generous_rank(self, scores, @level, result.generous.rank)
-      and @categories.has(result.cautious)
-      and @categories.has(result.generous)
+    @are_categories(scores, @level, result.cautious, result.generous)
   }
 
   claim if succeeds { @explains(result.comparisons, scores) }
+  claim if succeeds {
+    grade.are_chained(result.bands)
+      and result.bands.last() is some(last)
+      and last.up_to.part == last.up_to.whole
+  }
+
+  claim if succeeds {
+    every band in result.bands {
+      every level: Share {
+        if band.has(level) { @are_categories(scores, level, band.cautious, band.generous) }
+      }
+    }
+  }
 
   if scores.size != @criteria.size {
     fail WrongScoreCount { expected: @criteria.size, found: scores.size }
   }
 
   comparisons = @boundaries.map(boundary => compare(@criteria, scores, boundary))
-  proof ranks_by_the_rules(self, scores, comparisons, @level)
+  prove every level: Share {
+    rules.is_cautious_rank(self, scores, level, comparison.cautious_rank(comparisons, level))
+      and rules.is_generous_rank(self, scores, level, comparison.generous_rank(comparisons, level))
+  } by {
+    ranks_by_the_rules(self, scores, comparisons, level)
+  }
+
   grade.from_comparisons(comparisons, @categories, @level)
 }
 
@@ -192,6 +208,20 @@ fn first_repeat(names: [Text]) -> Text? {
   }
 
   none
+}
+
+// Whether the rules give an item these categories at this level.
+pub spec fn Scheme.are_categories(
+  self,
+  scores: [Amount],
+  level: Share,
+  cautious: Category,
+  generous: Category,
+) -> Bool {
+  rules.is_cautious_rank(self, scores, level, cautious.rank)
+    and @categories.has(cautious)
+    and rules.is_generous_rank(self, scores, level, generous.rank)
+    and @categories.has(generous)
 }
 
 // Whether these are the true comparisons of an item with each boundary.
