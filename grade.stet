@@ -51,6 +51,7 @@ fn find_bands(comparisons: [Comparison], categories: [Category]) -> List<Band> {
 
   var bands = List<Band>(), above = share.zero
   while not above.reaches(share.one) {
+    decreases steps_left(comparisons, above)
     invariant are_chained(bands)
     invariant above == if bands.last() is some(last) { last.up_to } else { share.zero }
     invariant every band in bands { band.is_right(comparisons, categories) }
@@ -68,6 +69,7 @@ fn find_bands(comparisons: [Comparison], categories: [Category]) -> List<Band> {
       bands.push(Band { above, up_to, cautious, generous })
     }
 
+    proof fewer_steps_left(comparisons, above, up_to)
     above = up_to
   }
 
@@ -78,11 +80,13 @@ fn find_bands(comparisons: [Comparison], categories: [Category]) -> List<Band> {
 fn next_agreement(comparisons: [Comparison], above: Share) -> Share {
   claim above.reaches(share.one) or not above.reaches(result)
   claim has_no_agreement_between(comparisons, above, result)
+  claim result == share.one or is_an_agreement(comparisons, result)
 
   var next = share.one
   for at, each in comparisons {
     invariant above.reaches(share.one) or not above.reaches(next)
     invariant has_no_agreement_between(comparisons[..at], above, next)
+    invariant next == share.one or is_an_agreement(comparisons, next)
 
     spec before = next
     for agreement in [each.item.agreement, each.profile.agreement] {
@@ -167,5 +171,33 @@ proof fn joining(lower: Band, upper: Band, comparisons: [Comparison], categories
   claim not lower.above.reaches(upper.up_to)
   claim if lower.cautious == upper.cautious and lower.generous == upper.generous {
     Band { ..lower, up_to: upper.up_to }.is_right(comparisons, categories)
+  }
+}
+
+spec fn is_an_agreement(comparisons: [Comparison], level: Share) -> Bool {
+  any each in comparisons {
+    each.item.agreement == level or each.profile.agreement == level
+  }
+}
+
+// Counts the agreements that are above a level, and 1 itself.
+spec fn steps_left(comparisons: [Comparison], level: Share) -> Int {
+  claim result >= 0
+
+  last = comparisons.last() else return Int(not level.reaches(share.one))
+  steps_left(comparisons[..comparisons.size - 1], level)
+    + Int(not level.reaches(last.item.agreement))
+    + Int(not level.reaches(last.profile.agreement))
+}
+
+proof fn fewer_steps_left(comparisons: [Comparison], low: Share, high: Share) {
+  require not low.reaches(high)
+  claim steps_left(comparisons, high) <= steps_left(comparisons, low)
+  claim if high == share.one or is_an_agreement(comparisons, high) {
+    steps_left(comparisons, high) < steps_left(comparisons, low)
+  }
+
+  if comparisons.size > 0 {
+    fewer_steps_left(comparisons[..comparisons.size - 1], low, high)
   }
 }

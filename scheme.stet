@@ -111,6 +111,8 @@ pub WrongScoreCount is Shown {
 
 // Grades one item, given its score on each criterion, in the order of the criteria.
 pub fn Scheme.grade(self, scores: [Amount]) -> Grade fails WrongScoreCount uses nothing {
+  claim never panics
+  claim terminates
   claim succeeds == (scores.size == @criteria.size)
   claim if succeeds {
     @are_categories(scores, @level, result.cautious, result.generous)
