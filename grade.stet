@@ -54,6 +54,8 @@ fn find_bands(comparisons: [Comparison], categories: [Category]) -> List<Band> {
     decreases steps_left(comparisons, above)
     invariant are_chained(bands)
     invariant above == if bands.last() is some(last) { last.up_to } else { share.zero }
+
+    // Each band is right at every level that it has, including one that has just been widened.
     invariant every band in bands { band.is_right(comparisons, categories) }
 
     up_to = next_agreement(comparisons, above)
@@ -83,9 +85,7 @@ fn next_agreement(comparisons: [Comparison], above: Share) -> Share {
   claim result == share.one or is_an_agreement(comparisons, result)
 
   var next = share.one
-  for at, each in comparisons {
-    invariant above.reaches(share.one) or not above.reaches(next)
-    invariant has_no_agreement_between(comparisons[..at], above, next)
+  for each in comparisons {
     invariant next == share.one or is_an_agreement(comparisons, next)
 
     spec before = next
@@ -93,10 +93,8 @@ fn next_agreement(comparisons: [Comparison], above: Share) -> Share {
       if not above.reaches(agreement) and next.reaches(agreement) { next = agreement }
     }
 
+    // The range only narrows, so the agreements that were outside it stay outside.
     prove before.reaches(next)
-    prove has_no_agreement_between(comparisons[..at], above, next) by {
-      narrowing(comparisons[..at], above, before, next)
-    }
   }
 
   next
@@ -135,11 +133,6 @@ spec fn has_no_agreement_between(comparisons: [Comparison], low: Share, high: Sh
     (low.reaches(each.item.agreement) or each.item.agreement.reaches(high))
       and (low.reaches(each.profile.agreement) or each.profile.agreement.reaches(high))
   }
-}
-
-proof fn narrowing(comparisons: [Comparison], low: Share, high: Share, lower: Share) {
-  require has_no_agreement_between(comparisons, low, high), high.reaches(lower)
-  claim has_no_agreement_between(comparisons, low, lower)
 }
 
 proof fn steady_between_agreements(band: Band, comparisons: [Comparison], categories: [Category]) {

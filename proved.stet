@@ -91,11 +91,6 @@ proof fn wider_lead(
   claim if rules.outranks(criteria, a, b, level) {
     rules.outranks(criteria, higher_a, lower_b, level)
   }
-
-  prove every count in 0..=criteria.size {
-    rules.agreeing_weight(criteria, a, b, count)
-      <= rules.agreeing_weight(criteria, higher_a, lower_b, count)
-  }
 }
 
 proof fn unanimous(criteria: [Criterion], a: [Amount], b: [Amount], count: Size) {

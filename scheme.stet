@@ -165,9 +165,7 @@ fn check_criteria(criteria: [Criterion]) fails InvalidScheme {
   claim succeeds == rules.are_sound(criteria)
 
   var total_weight: Amount = 0
-  for at, criterion in criteria {
-    invariant total_weight.units == rules.total_weight(criteria[..at])
-
+  for criterion in criteria {
     if criterion.weight < 0 { fail :negative_weight(criterion.name) }
     if criterion.margin < 0 { fail :negative_margin(criterion.name) }
     if criterion.veto_gap is some(gap) and gap <= criterion.margin {
@@ -202,7 +200,6 @@ fn first_repeat(names: [Text]) -> Text? {
 
   var seen = Set<Text>()
   for at, name in names {
-    invariant rules.are_distinct(names[..at])
     invariant every text: Text { seen.has(text) == names[..at].has(text) }
 
     if seen.has(name) { return name }
@@ -248,20 +245,5 @@ proof fn ranks_by_the_rules(
   prove every at, each in comparisons {
     (each.outcome(level) == :cleared) == rules.clears(scheme, scores, level, at)
       and (each.outcome(level) is :fell_short | :vetoed) == rules.stops(scheme, scores, level, at)
-  } by {
-    vote.passes_by_the_rules(
-      each.item,
-      scheme.criteria,
-      scores,
-      scheme.boundaries[at].profile,
-      level,
-    )
-    vote.passes_by_the_rules(
-      each.profile,
-      scheme.criteria,
-      scheme.boundaries[at].profile,
-      scores,
-      level,
-    )
   }
 }

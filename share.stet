@@ -52,7 +52,3 @@ pub Share is Shown {
     if 100 % @whole == 0 { "{@part * (100 / @whole)}%" } else { "{@part}/{@whole}" }
   }
 }
-
-pub proof fn reaches_is_transitive(a: Share, b: Share, c: Share) {
-  claim if a.reaches(b) and b.reaches(c) { a.reaches(c) }
-}

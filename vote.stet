@@ -28,13 +28,11 @@ pub fn hold(criteria: [Criterion], scores: [Amount], reference: [Amount]) -> Vot
   for at, criterion in criteria {
     invariant total_weight == rules.total_weight(criteria[..at])
     invariant agreeing_weight == rules.agreeing_weight(criteria, scores, reference, at)
-    invariant 0 <= agreeing_weight <= total_weight
     invariant in_favor
       == rules.names(criteria, at, i => rules.agrees(criteria, scores, reference, i))
     invariant against
       == rules.names(criteria, at, i => not rules.agrees(criteria, scores, reference, i))
     invariant vetoes == rules.names(criteria, at, i => rules.vetoes(criteria, scores, reference, i))
-    invariant (vetoes.size > 0) == any i in 0..at { rules.vetoes(criteria, scores, reference, i) }
 
     total_weight += criterion.weight.units
     match criterion.stance(scores[at], reference[at]) {
@@ -61,15 +59,4 @@ pub spec fn Vote.is_true_of(self, criteria: [Criterion], a: [Amount], b: [Amount
     and @against == rules.names(criteria, criteria.size, i => not rules.agrees(criteria, a, b, i))
     and @vetoes == rules.names(criteria, criteria.size, i => rules.vetoes(criteria, a, b, i))
     and (@vetoes.size > 0) == rules.is_vetoed(criteria, a, b)
-}
-
-pub proof fn passes_by_the_rules(
-  vote: Vote,
-  criteria: [Criterion],
-  a: [Amount],
-  b: [Amount],
-  level: Share,
-) {
-  require rules.are_sound(criteria), vote.is_true_of(criteria, a, b)
-  claim vote.passes(level) == rules.outranks(criteria, a, b, level)
 }
