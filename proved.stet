@@ -1,6 +1,7 @@
 // What a committee can rely on, stated about `Scheme.grade` itself. This file is only here for its
 // proofs, and the package's users can't import it.
 
+import ./comparison { Comparison }
 import ./criterion { Amount, Criterion }
 import ./rules
 import ./scheme { Scheme }
@@ -55,6 +56,37 @@ pub proof fn meeting_a_profile_is_enough(scheme: Scheme, scores: [Amount], bound
 
   unanimous(scheme.criteria, scores, scheme.boundaries[boundary].profile, scheme.criteria.size)
   clearing_reaches_down(scheme, scores, boundary)
+}
+
+// Nobody who is clearly worse than a profile on every criterion gets its category, even generously.
+pub proof fn failing_everywhere_is_never_enough(scheme: Scheme, scores: [Amount], boundary: Size) {
+  require scores.size == scheme.criteria.size, boundary < scheme.boundaries.size
+  require every at in 0..scores.size {
+    not rules.agrees(scheme.criteria, scores, scheme.boundaries[boundary].profile, at)
+  }
+
+  claim scheme.grade(scores).generous.rank <= boundary
+
+  profile = scheme.boundaries[boundary].profile
+  prove rules.agreeing_weight(scheme.criteria, scores, profile, scores.size) == 0
+  unanimous(scheme.criteria, profile, scores, scores.size)
+  prove rules.stops(scheme, scores, scheme.level, boundary)
+}
+
+// With the true votes, which `Scheme.grade` claims to return, a boundary's outcome is true too.
+pub proof fn outcomes_are_true(
+  scheme: Scheme,
+  scores: [Amount],
+  comparisons: List<Comparison>,
+  level: Share,
+  at: Size,
+) {
+  require scheme.explains(comparisons, scores), at < comparisons.size
+  claim (comparisons[at].outcome(level) == :cleared) == rules.clears(scheme, scores, level, at)
+  claim (comparisons[at].outcome(level) == :vetoed)
+    == rules.is_vetoed(scheme.criteria, scores, scheme.boundaries[at].profile)
+  claim (comparisons[at].outcome(level) is :fell_short | :vetoed)
+    == rules.stops(scheme, scores, level, at)
 }
 
 proof fn clearing_reaches_down(scheme: Scheme, scores: [Amount], boundary: Size) {
