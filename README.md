@@ -1,3 +1,114 @@
 # outranking
 
-A Stet package that sorts items into ordered categories by weighted agreement and vetoes.
+A Stet package that sorts items into ordered categories, in the manner of ELECTRE TRI. An item is
+compared with a reference profile at each boundary between categories. It clears the boundary when
+enough weight agrees and nothing vetoes, so a low cost can't make up for a terrible safety record.
+
+## Start here
+
+Add the package to your project with `stet add PATH/TO/THIS/FOLDER committee/outranking`.
+
+```stet
+import committee/outranking { Boundary, Criterion, Scheme, Share }
+
+fn main() {
+  criteria: List<Criterion> = [
+    Criterion { name: "cost", weight: 40, better: :lower, margin: 2 },
+    Criterion { name: "quality", weight: 35, margin: 0.5 },
+    Criterion { name: "safety", weight: 25, margin: 3, veto_gap: 30 },
+  ]
+
+  // From the lowest to the highest. Scores are always in the order of the criteria.
+  boundaries: List<Boundary> = [
+    Boundary { category: "approved", profile: [120, 6, 70] },
+    Boundary { category: "preferred", profile: [100, 8, 85] },
+  ]
+
+  // "rejected" is the category below every boundary. Two thirds of the weight has to agree.
+  scheme = Scheme(criteria, "rejected", boundaries, Share(2, 3))
+
+  unsafe = scheme.grade([50, 10, 35])
+  Console.print("{unsafe.generous.name}, for {unsafe.comparisons[0].item.vetoes.join(", ")}")
+
+  mixed = scheme.grade([90, 7, 90])
+  Console.print("cautiously {mixed.cautious.name}, generously {mixed.generous.name}")
+  for band in mixed.bands {
+    Console.print("cautiously {band.cautious.name} at levels up to {band.up_to}")
+  }
+}
+```
+
+```text
+rejected, for safety
+cautiously approved, generously preferred
+cautiously preferred at levels up to 65%
+cautiously approved at levels up to 100%
+```
+
+demo/main.stet is a longer program, which explains each of its grades.
+
+## What you give
+
+| A criterion's | Means |
+|-|-|
+| `weight` | Its say in a vote. Only the proportions matter, and a criterion that weighs 0 can still veto. |
+| `better` | `:higher`, which is the default, or `:lower`. |
+| `margin` | A score that's worse by no more than this still agrees. The default is 0. |
+| `veto_gap` | A score that's worse by this much or more vetoes. It has to exceed the margin. By default there's no veto. |
+
+These numbers and the scores are `Amount`s: exact decimals with six places, up to about 9 trillion
+either way. `Amount.read(text)` reads one. The agreement level is an exact fraction above 0, such as
+`Share(2, 3)` or `Share.percent(60)`.
+
+`Scheme(…)` fails with an `InvalidScheme` that names the fault: a negative weight or margin, a veto
+gap within the margin, a total weight that's 0 or too large for an Amount, a repeated name, a level
+of 0, or a profile that has the wrong size or is worse on some criterion than the one before it.
+`grade` fails only with `WrongScoreCount`.
+
+## What you get
+
+| A grade's | Is |
+|-|-|
+| `cautious` | The highest category whose boundary the item clears, with its `name` and its `rank` from 0. |
+| `generous` | The category just below the first boundary that vetoes the item, or that it falls short of. |
+| `comparisons` | Two votes for each boundary. `item` is on whether the item is at least as good as the profile, and `profile` is on the reverse. Each has its `agreement`, and the criteria that are `in_favor`, `against` and among its `vetoes`. |
+| `bands` | Both categories at every agreement level. A band runs from just `above` one level `up_to` another, and the result changes from each band to the next. |
+
+A vote passes when its agreement reaches the level and it has no vetoes.
+`comparison.outcome(scheme.level)` is the first of these that applies:
+
+| Outcome | When | Cautious | Generous |
+|-|-|-|-|
+| `:vetoed` | A criterion vetoes the item | stops | stops |
+| `:cleared` | The item's vote passes | goes on | goes on |
+| `:fell_short` | The profile's vote passes | stops | stops |
+| `:undecided` | Neither passes | stops | goes on |
+
+Unlike the textbook's optimistic procedure, the generous category never gets past a veto. A higher
+level can raise the generous category, since the profile has to reach that level too.
+
+Time and memory for a grade grow with criteria × boundaries. With 10 criteria and 4 boundaries, a
+million grades take about two seconds.
+
+## What's proved
+
+For every scheme and item:
+
+- A veto keeps both categories below its boundary, whatever the weights and the level.
+- Improving any of an item's scores never lowers either category.
+- Both categories follow the rules above, in exact arithmetic, from the scheme and the item's own
+  scores alone. So other items can't affect them.
+- The generous category is never below the cautious one.
+- An item that's as good as a profile on every criterion gets at least its category. One that's
+  worse by more than the margin on every criterion never does.
+- Each vote has the right agreement and the right criteria on each side, and each outcome is right.
+- The bands cover every level above 0, give the right categories at each, and differ from their
+  neighbors.
+- A scheme is refused exactly when it has one of the faults above, and otherwise holds what you gave.
+- `grade` always ends and never panics, given enough memory.
+
+The rules are written out in rules.stet. The claims are in proved.stet and on `Scheme`'s functions.
+
+Which fault a refusal names, the wording of messages, and how shares print, convert to floats and
+compare with `==` are only tested, by examples. Grades are also tested against a plain model, on
+generated schemes.
