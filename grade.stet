@@ -54,6 +54,8 @@ fn find_bands(comparisons: [Comparison], categories: [Category]) -> List<Band> {
   var bands = List<Band>(), above = share.zero
   while not above.reaches(share.one) {
     decreases steps_left(comparisons, above)
+
+    // The bands so far cover the levels up to `above`, with no gaps.
     invariant are_chained(bands)
     invariant above == if bands.last() is some(last) { last.up_to } else { share.zero }
 
