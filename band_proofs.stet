@@ -14,6 +14,15 @@ pub spec fn are_chained(bands: [Band]) -> Bool {
     }
 }
 
+// Each level above 0, up to where a chain ends, is in one of its bands. Any other level is in none.
+pub proof fn chained_bands_cover_once(bands: [Band], level: Share) {
+  require are_chained(bands)
+  claim bands.count(band => band.has(level))
+    == Int(level.part > 0 and bands.last() is some(last) and last.up_to.reaches(level))
+
+  if bands.size > 0 { chained_bands_cover_once(bands[..bands.size - 1], level) }
+}
+
 spec fn Band.is_right_at(
   self,
   level: Share,

@@ -3,6 +3,7 @@
 part band_proofs
 
 import ./comparison { Comparison }
+import ./rules
 import ./share { Share }
 
 pub data Category {
@@ -27,7 +28,11 @@ pub data Grade {
 pub data Band { above: Share, up_to: Share, cautious: Category, generous: Category }
 
 // A band includes its upper end, but not its lower one.
-pub fn Band.has(self, level: Share) -> Bool { @up_to.reaches(level) and not @above.reaches(level) }
+pub fn Band.has(self, level: Share) -> Bool {
+  claim result == (rules.is_below(@above, level) and not rules.is_below(@up_to, level))
+
+  @up_to.reaches(level) and not @above.reaches(level)
+}
 
 pub fn from_comparisons(
   take comparisons: List<Comparison>,

@@ -3,6 +3,7 @@
 
 import ./comparison { Comparison }
 import ./criterion { Amount, Criterion }
+import ./grade
 import ./rules
 import ./scheme { Scheme }
 import ./share { Share }
@@ -87,6 +88,15 @@ pub proof fn outcomes_are_true(
     == rules.is_vetoed(scheme.criteria, scores, scheme.boundaries[at].profile)
   claim (comparisons[at].outcome(level) is :fell_short | :vetoed)
     == rules.stops(scheme, scores, level, at)
+}
+
+// `Scheme.grade` claims that a band is right at each level that it has. That alone would let a
+// level be in no band at all.
+pub proof fn each_level_is_in_one_band(scheme: Scheme, scores: [Amount], level: Share) {
+  require scores.size == scheme.criteria.size
+  claim scheme.grade(scores).bands.count(band => band.has(level)) == Int(level.part > 0)
+
+  grade.chained_bands_cover_once(scheme.grade(scores).bands, level)
 }
 
 proof fn clearing_reaches_down(scheme: Scheme, scores: [Amount], boundary: Size) {

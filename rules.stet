@@ -108,6 +108,8 @@ pub spec fn is_generous_rank(scheme: Scheme, scores: [Amount], level: Share, ran
     and every boundary in 0..rank { not stops(scheme, scores, level, boundary) }
 }
 
+pub spec fn is_below(a: Share, b: Share) -> Bool { a.part * b.whole < b.part * a.whole }
+
 pub spec fn are_distinct(texts: [Text]) -> Bool {
   every later in 0..texts.size {
     every earlier in 0..later { texts[earlier] != texts[later] }

@@ -124,3 +124,16 @@ test "a band includes its upper end only" {
   expect lower.has(Share.percent(65)) and not upper.has(Share.percent(65))
   expect upper.has(Share.percent(100)) and not lower.has(Share.percent(0))
 }
+
+test "a level is in the right band, however close it is to an end" {
+  found = suppliers(Share.percent(70)).grade([90, 7, 90]).bands
+  whole = 9_000_000_000_000_000_000
+  end = whole / 100 * 65
+  (part, expected) = each(
+    (1, [true, false]),
+    (end - 1, [true, false]),
+    (end + 1, [false, true]),
+    (whole - 1, [false, true]),
+  )
+  expect found.map(band => band.has(Share(part, whole))) == expected
+}
