@@ -48,8 +48,20 @@ test "categories have different names" {
 
 expect Scheme([cost], "poor", [], Share(0, 1)) fails :zero_level
 
-test "a refusal says what to mend" {
-  expect "{InvalidScheme.profile_out_of_order("good", "cost")}"
-    == "the profile of good is worse on cost than the profile before it"
-  expect "{InvalidScheme.too_much_weight}" == "the weights add up to more than 9223372036854.775807"
+fn message(fault: InvalidScheme) -> Text { "{fault}" }
+
+// A refusal says what to mend.
+test message {
+  :negative_weight("cost")              => "the weight of cost is negative"
+  :negative_margin("cost")              => "the margin of cost is negative"
+  :veto_within_margin("cost")           => "the veto gap of cost has to be larger than its margin"
+  :no_weight                            => "at least one criterion needs a weight above 0"
+  :too_much_weight                      => "the weights add up to more than 9223372036854.775807"
+  :repeated_criterion("cost")           => "two criteria are named cost"
+  :repeated_category("good")            => "two categories are named good"
+  :wrong_profile_size("good")           => "the profile of good needs one score for each criterion"
+  :profile_out_of_order("good", "cost") => "the profile of good is worse on cost than the profile before it"
+  :zero_level                           => "the agreement level has to be above 0"
 }
+
+expect "{WrongScoreCount { expected: 1, found: 0 }}" == "expected 1 score, but found 0"
