@@ -3,6 +3,10 @@
 
 pub module
 
+// Callers pass in unchecked numbers. These cover every function, including any that's added later.
+must not panic
+must terminate
+
 import ./comparison
 import ./criterion
 import ./grade

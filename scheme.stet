@@ -67,6 +67,8 @@ pub fn Scheme.new(
   take boundaries: List<Boundary>,
   level: Share,
 ) -> Scheme fails InvalidScheme {
+  claim never panics
+  claim terminates
   claim succeeds
     == (rules.are_sound(old criteria)
       and rules.are_ordered(old criteria, old boundaries)

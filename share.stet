@@ -18,6 +18,8 @@ pub InvalidShare is Shown {
 
 // Returns `part` out of `whole`, as in `Share(2, 3)`.
 pub fn Share.new(part: Int, whole: Int) -> Share fails InvalidShare {
+  claim never panics
+  claim terminates
   claim succeeds == (0 <= part <= whole and whole > 0)
   claim if succeeds { result.part * whole == part * result.whole }
 

@@ -9,6 +9,14 @@ test "a share is from 0 to 1" {
   expect Share(part, whole) fails InvalidShare { .. }
 }
 
+test "the most extreme numbers are accepted or refused, without a panic" {
+  (least, most) = (Int.min_value(), Int.max_value())
+  expect Share(most, most) == one and Share(0, most) == zero
+
+  (part, whole) = each((least, most), (least, least), (most, least), (0, least), (most, most - 1))
+  expect Share(part, whole) fails InvalidShare { .. }
+}
+
 test "shares compare exactly, even where floats can't tell them apart" {
   expect Share(2, 3).reaches(Share(4, 6))
   expect Share(2, 3).reaches(Share.percent(66)) and not Share(2, 3).reaches(Share.percent(67))
