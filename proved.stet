@@ -99,6 +99,12 @@ pub proof fn each_level_is_in_one_band(scheme: Scheme, scores: [Amount], level: 
   grade.chained_bands_cover_once(scheme.grade(scores).bands, level)
 }
 
+pub proof fn equal_fractions_are_equal_shares(a: Share, b: Share) {
+  claim (a == b) == (a.part * b.whole == b.part * a.whole)
+
+  if a.part * b.whole == b.part * a.whole { share.lowest_terms_are_unique(a, b) }
+}
+
 proof fn clearing_reaches_down(scheme: Scheme, scores: [Amount], boundary: Size) {
   require scores.size == scheme.criteria.size, boundary < scheme.boundaries.size
   claim if rules.clears(scheme, scores, scheme.level, boundary) {

@@ -110,6 +110,10 @@ pub spec fn is_generous_rank(scheme: Scheme, scores: [Amount], level: Share, ran
 
 pub spec fn is_below(a: Share, b: Share) -> Bool { a.part * b.whole < b.part * a.whole }
 
+pub spec fn is_in_lowest_terms(part: Int, whole: Int) -> Bool {
+  every factor in 2..=whole { part % factor != 0 or whole % factor != 0 }
+}
+
 pub spec fn are_distinct(texts: [Text]) -> Bool {
   every later in 0..texts.size {
     every earlier in 0..later { texts[earlier] != texts[later] }

@@ -1,9 +1,14 @@
 // Exact fractions of the total weight. A committee's "two thirds" has no decimal form, and rounding
 // it would decide ties.
 
+part share_proofs
+
+import ./rules
+
 // A fraction from 0 to 1. It's kept in lowest terms, so `==` compares by value.
 pub type Share { pub readonly part: Int, pub readonly whole: Int }
   where 0 <= part <= whole and whole > 0
+  claim rules.is_in_lowest_terms(@part, @whole)
 
 pub Share is Equal
 
@@ -35,6 +40,7 @@ pub fn reduced(part: Int, whole: Int) -> Share {
   claim result.part * whole == part * result.whole
 
   divisor = part.gcd(whole)
+  proof dividing_leaves_lowest_terms(part, whole, divisor)
   Share { part: part / divisor, whole: whole / divisor }
 }
 

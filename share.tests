@@ -4,6 +4,11 @@ test "equal fractions are equal shares" {
   expect Share(2, 3) != Share.percent(67)
 }
 
+test "large numbers are reduced too" {
+  share = Share(6_000_000_000_000_000_002, 9_000_000_000_000_000_003)
+  expect (share.part, share.whole) == (2, 3)
+}
+
 test "a share is from 0 to 1" {
   (part, whole) = each((-1, 2), (3, 2), (0, 0), (-1, -2))
   expect Share(part, whole) fails InvalidShare { .. }
