@@ -32,7 +32,12 @@ pub fn Share.new(part: Int, whole: Int) -> Share fails InvalidShare {
   reduced(part, whole)
 }
 
-pub fn Share.percent(percent: Int) -> Share fails InvalidShare { Share.new(percent, 100) }
+pub fn Share.percent(percent: Int) -> Share fails InvalidShare {
+  claim succeeds == (0 <= percent <= 100)
+  claim if succeeds { result.part * 100 == percent * result.whole }
+
+  Share.new(percent, 100)
+}
 
 // Like `Share.new`, for numbers that the package has worked out itself.
 pub fn reduced(part: Int, whole: Int) -> Share {
@@ -52,11 +57,19 @@ pub fn Share.reaches(self, other: Share) -> Bool {
 }
 
 // Returns an approximation from 0 to 1, as for a chart. Use `reaches` to compare shares.
-pub fn Share.to_float(self) -> F64 { F64(@part) / F64(@whole) }
+pub fn Share.to_float(self) -> F64 {
+  claim 0.0 <= result <= 1.0
+
+  F64(@part) / F64(@whole)
+}
 
 // A share never prints rounded. It's "60%" if it's a whole percentage, and otherwise like "2/3".
 pub Share is Shown {
   fn text(self) -> Text {
+    spec percent = @part * 100 / @whole
+    claim result == if percent * @whole == @part * 100 { "{percent}%" } else { "{@part}/{@whole}" }
+
+    proof whole_percentages(self, percent)
     if 100 % @whole == 0 { "{@part * (100 / @whole)}%" } else { "{@part}/{@whole}" }
   }
 }

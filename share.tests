@@ -36,3 +36,20 @@ expect "{Share(0, 3)} {Share(3, 5)} {Share(2, 3)} {Share(1, 8)} {Share(4, 4)}"
 
 expect "{InvalidShare { part: 3, whole: 2 }}" == "3/2 isn't a fraction from 0 to 1"
 expect Share(1, 4).to_float() == 0.25
+
+test "a percentage prints as it was given" {
+  percent = each(0..=100)
+  expect "{Share.percent(percent)}" == "{percent}%"
+}
+
+expect Share.percent(-1) fails InvalidShare { part: -1, whole: 100 }
+expect Share.percent(101) fails InvalidShare { part: 101, whole: 100 }
+
+type Part = Int where it >= 0
+type Whole = Int where it > 0
+
+test "a share's float is close to it" (a: Part, b: Whole) {
+  (part, whole) = (min(Int(a), b), max(Int(a), b))
+  trillionths = Int(i128(part) * 1_000_000_000_000 / whole)
+  expect (Share(part, whole).to_float() * 1e12 - F64(trillionths)).abs() <= 1.001
+}

@@ -44,6 +44,19 @@ pub proof fn lowest_terms_are_unique(a: Share, b: Share) {
   scale_is_one(b, base.b_scale, base.part, base.whole)
 }
 
+// In lowest terms, a share is a whole percentage just when its whole divides 100.
+proof fn whole_percentages(share: Share, percent: Int) {
+  require percent == share.part * 100 / share.whole
+  claim (percent * share.whole == share.part * 100) == (100 % share.whole == 0)
+  claim if 100 % share.whole == 0 { percent == share.part * (100 / share.whole) }
+
+  if percent * share.whole == share.part * 100 {
+    base = common_base(share.part, share.whole, percent, 100)
+    scale_is_one(share, base.a_scale, base.part, base.whole)
+    multiple_divides(share.whole, base.b_scale)
+  }
+}
+
 spec data Base { part: Int, whole: Int, a_scale: Int, b_scale: Int }
 
 // Euclid's algorithm on the wholes, with the parts following along.
