@@ -2,7 +2,7 @@
 // is built, and nothing here calls the code that it describes.
 
 import ./criterion { Amount, Criterion }
-import ./scheme { Boundary, Scheme }
+import ./scheme { Boundary, InvalidScheme, Scheme }
 import ./share { Share }
 
 pub spec fn worse_by(criterion: Criterion, score: Amount, reference: Amount) -> Int {
@@ -117,5 +117,47 @@ pub spec fn is_in_lowest_terms(part: Int, whole: Int) -> Bool {
 pub spec fn are_distinct(texts: [Text]) -> Bool {
   every later in 0..texts.size {
     every earlier in 0..later { texts[earlier] != texts[later] }
+  }
+}
+
+pub spec fn is_repeated(texts: [Text], text: Text) -> Bool {
+  any at in 0..texts.size { texts[at] == text and texts[..at].has(text) }
+}
+
+// Whether a scheme with these parts really has this fault, at the criterion or category it names.
+pub spec fn has_fault(
+  criteria: [Criterion],
+  lowest: Text,
+  boundaries: [Boundary],
+  level: Share,
+  fault: InvalidScheme,
+) -> Bool {
+  match fault {
+    :negative_weight(name) => any each in criteria { each.name == name and each.weight < 0 }
+    :negative_margin(name) => any each in criteria { each.name == name and each.margin < 0 }
+    :veto_within_margin(name) => any each in criteria {
+      each.name == name and each.veto_gap is some(gap) and gap <= each.margin
+    }
+    :no_weight => total_weight(criteria) == 0
+    :too_much_weight => total_weight(criteria) > Int.max_value()
+    :repeated_criterion(name) => is_repeated(criteria.map(criterion => criterion.name), name)
+    :repeated_category(name) =>
+      is_repeated([lowest] + boundaries.map(boundary => boundary.category), name)
+    :wrong_profile_size(category) => any each in boundaries {
+      each.category == category and each.profile.size != criteria.size
+    }
+    :profile_out_of_order(category, name) => any upper in 1..boundaries.size {
+      boundaries[upper].category == category
+        and is_worse_on(criteria, boundaries[upper].profile, boundaries[upper - 1].profile, name)
+    }
+    :zero_level => level.part == 0
+  }
+}
+
+spec fn is_worse_on(criteria: [Criterion], a: [Amount], b: [Amount], name: Text) -> Bool {
+  any at, criterion in criteria {
+    criterion.name == name
+      and is_scored(criteria, a, b, at)
+      and worse_by(criterion, a[at], b[at]) > 0
   }
 }

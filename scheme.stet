@@ -85,6 +85,10 @@ pub fn Scheme.new(
       }
   }
 
+  claim if fails fault {
+    rules.has_fault(old criteria, old lowest, old boundaries, level, fault)
+  }
+
   check_criteria(criteria)
   check_profiles(criteria, boundaries)
 
@@ -116,6 +120,10 @@ pub fn Scheme.grade(self, scores: [Amount]) -> Grade fails WrongScoreCount uses 
   claim never panics
   claim terminates
   claim succeeds == (scores.size == @criteria.size)
+  claim if fails count {
+    count.expected == @criteria.size and count.found == scores.size
+  }
+
   claim if succeeds {
     @are_categories(scores, @level, result.cautious, result.generous)
   }
@@ -166,14 +174,17 @@ fn compare(criteria: [Criterion], scores: [Amount], boundary: Boundary) -> Compa
 fn check_criteria(criteria: [Criterion]) fails InvalidScheme {
   claim succeeds == rules.are_sound(criteria)
 
-  var total_weight: Amount = 0
   for criterion in criteria {
     if criterion.weight < 0 { fail :negative_weight(criterion.name) }
     if criterion.margin < 0 { fail :negative_margin(criterion.name) }
     if criterion.veto_gap is some(gap) and gap <= criterion.margin {
       fail :veto_within_margin(criterion.name)
     }
+  }
 
+  // Adding up comes last, or a total could be called too large before a negative weight lowers it.
+  var total_weight: Amount = 0
+  for criterion in criteria {
     total_weight = total_weight.checked_add(criterion.weight) else fail :too_much_weight
   }
 
@@ -199,6 +210,7 @@ fn check_profiles(criteria: [Criterion], boundaries: [Boundary]) fails InvalidSc
 
 fn first_repeat(names: [Text]) -> Text? {
   claim (result is none) == rules.are_distinct(names)
+  claim if result is some(name) { rules.is_repeated(names, name) }
 
   var seen = Set<Text>()
   for at, name in names {

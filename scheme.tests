@@ -28,6 +28,12 @@ test "the total weight has to be positive, and fit in an Amount" {
   expect with_criteria([heaviest, weightless]).criteria.size == 2
 }
 
+test "weights whose total fits aren't refused as too much, even if the first few don't fit" {
+  heaviest = Criterion { name: "size", weight: Amount.units(Int.max_value()) }
+  negative = Criterion { ..cost, weight: -1 }
+  expect with_criteria([heaviest, safety, negative]) fails :negative_weight("cost")
+}
+
 test "a profile has a score for each criterion" {
   expect with_profiles([90], [80, 70]) fails :wrong_profile_size("fair")
   expect with_profiles([90, 50], [80, 70, 1]) fails :wrong_profile_size("good")

@@ -27,6 +27,7 @@ pub fn Share.new(part: Int, whole: Int) -> Share fails InvalidShare {
   claim terminates
   claim succeeds == (0 <= part <= whole and whole > 0)
   claim if succeeds { result.part * whole == part * result.whole }
+  claim if fails refusal { refusal == InvalidShare { part, whole } }
 
   if not (0 <= part <= whole and whole > 0) { fail InvalidShare { part, whole } }
   reduced(part, whole)
@@ -35,6 +36,7 @@ pub fn Share.new(part: Int, whole: Int) -> Share fails InvalidShare {
 pub fn Share.percent(percent: Int) -> Share fails InvalidShare {
   claim succeeds == (0 <= percent <= 100)
   claim if succeeds { result.part * 100 == percent * result.whole }
+  claim if fails refusal { refusal == InvalidShare { part: percent, whole: 100 } }
 
   Share.new(percent, 100)
 }
