@@ -74,6 +74,19 @@ pub proof fn failing_everywhere_is_never_enough(scheme: Scheme, scores: [Amount]
   prove rules.stops(scheme, scores, scheme.level, boundary)
 }
 
+// Neighboring profiles may be equal, and then nobody lands in the category between them.
+pub proof fn nobody_lands_between_equal_profiles(scheme: Scheme, scores: [Amount], upper: Size) {
+  require scores.size == scheme.criteria.size, 0 < upper < scheme.boundaries.size
+  require scheme.boundaries[upper].profile == scheme.boundaries[upper - 1].profile
+  claim scheme.grade(scores).cautious.rank != upper
+  claim scheme.grade(scores).generous.rank != upper
+
+  prove rules.clears(scheme, scores, scheme.level, upper)
+    == rules.clears(scheme, scores, scheme.level, upper - 1)
+  prove rules.stops(scheme, scores, scheme.level, upper)
+    == rules.stops(scheme, scores, scheme.level, upper - 1)
+}
+
 // With the true votes, which `Scheme.grade` claims to return, a boundary's outcome is true too.
 pub proof fn outcomes_are_true(
   scheme: Scheme,

@@ -15,13 +15,26 @@ pub data Vote {
 }
 
 // Whether enough weight agrees and nothing vetoes.
-pub fn Vote.passes(self, level: Share) -> Bool { @vetoes.is_empty() and @agreement.reaches(level) }
+pub fn Vote.passes(self, level: Share) -> Bool {
+  claim result == (@vetoes.size == 0 and not rules.is_below(@agreement, level))
+
+  @vetoes.is_empty() and @agreement.reaches(level)
+}
 
 // Votes on "`scores` is at least as good as `reference`".
 pub fn hold(criteria: [Criterion], scores: [Amount], reference: [Amount]) -> Vote {
   require scores.size == criteria.size, reference.size == criteria.size
   proved require rules.are_sound(criteria)
   claim result.is_true_of(criteria, scores, reference)
+
+  // Whatever the rules say, no criterion is left out or counted twice, and a veto is a vote
+  // against.
+  claim result.in_favor.size + result.against.size == criteria.size
+  claim every each in criteria {
+    result.in_favor.has(each.name) or result.against.has(each.name)
+  }
+
+  claim every name in result.vetoes { result.against.has(name) }
 
   var in_favor = List<Text>(), against = List<Text>(), vetoes = List<Text>()
   var agreeing_weight = 0, total_weight = 0
