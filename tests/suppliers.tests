@@ -1,7 +1,7 @@
 // Worked examples, through the package's public names.
 
 import outranking {
-  Amount, Boundary, Category, Criterion, Outcome, Scheme, Share, Vote, WrongScoreCount,
+  Amount, Band, Boundary, Category, Criterion, Outcome, Scheme, Share, Vote, WrongScoreCount,
 }
 
 fn suppliers(level: Share) -> Scheme {
@@ -126,7 +126,7 @@ test "a band includes its upper end only" {
 }
 
 test "a level is in the right band, however close it is to an end" {
-  found = suppliers(Share.percent(70)).grade([90, 7, 90]).bands
+  found: List<Band> = suppliers(Share.percent(70)).grade([90, 7, 90]).bands
   whole = 9_000_000_000_000_000_000
   end = whole / 100 * 65
   (part, expected) = each(
