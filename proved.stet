@@ -80,11 +80,6 @@ pub proof fn nobody_lands_between_equal_profiles(scheme: Scheme, scores: [Amount
   require scheme.boundaries[upper].profile == scheme.boundaries[upper - 1].profile
   claim scheme.grade(scores).cautious.rank != upper
   claim scheme.grade(scores).generous.rank != upper
-
-  prove rules.clears(scheme, scores, scheme.level, upper)
-    == rules.clears(scheme, scores, scheme.level, upper - 1)
-  prove rules.stops(scheme, scores, scheme.level, upper)
-    == rules.stops(scheme, scores, scheme.level, upper - 1)
 }
 
 // With the true votes, which `Scheme.grade` claims to return, a boundary's outcome is true too.

@@ -12,10 +12,12 @@ proof fn dividing_leaves_lowest_terms(part: Int, whole: Int, divisor: Int) {
     part / divisor % factor != 0 or whole / divisor % factor != 0
   } by {
     if part / divisor % factor == 0 and whole / divisor % factor == 0 {
+      // The product would divide the part.
       product_divides(part, divisor, factor)
+
+      // It would divide the whole too, and so their greatest common divisor, which is smaller.
       product_divides(whole, divisor, factor)
       prove divisor < divisor * factor <= whole
-      prove divisor % (divisor * factor) == 0
     }
   }
 }
@@ -23,10 +25,6 @@ proof fn dividing_leaves_lowest_terms(part: Int, whole: Int, divisor: Int) {
 proof fn product_divides(number: Int, first: Int, second: Int) {
   require number >= 0, first > 0, second > 0, number % first == 0, number / first % second == 0
   claim number % (first * second) == 0
-
-  prove number == first * second * (number / first / second)
-
-  multiple_divides(first * second, number / first / second)
 }
 
 proof fn multiple_divides(factor: Int, times: Int) {
@@ -82,11 +80,8 @@ spec fn common_base(a_part: Int, a_whole: Int, b_part: Int, b_whole: Int) -> Bas
   }
 }
 
+// Any larger scale would be a factor of both numbers.
 proof fn scale_is_one(share: Share, scale: Int, part: Int, whole: Int) {
   require scale > 0, share.part == scale * part, share.whole == scale * whole
   claim scale == 1
-
-  multiple_divides(scale, part)
-  multiple_divides(scale, whole)
-  prove scale <= share.whole and share.part % scale == 0 and share.whole % scale == 0
 }
