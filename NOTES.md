@@ -18,9 +18,12 @@
    decides a tie.
 5. The generous category is never below the cautious one.
 6. The explanation is true: each criterion is on the right side, and the result changes at the
-   reported agreement levels and nowhere else.
+   reported agreement levels and nowhere else. Every level above 0 is in exactly one band.
+7. Shares of equal value are `==`, and print alike.
+8. No input makes a call panic or run forever. Bad input is refused, for a fault that it really has.
 
 ## Other rules
 - Two neighboring profiles may be equal. No item then lands in the category between them.
 - A scheme may have no boundaries, and then every item is in its one category.
 - Names are compared exactly, so "Cost" and "cost" are different criteria.
+- A scheme with several faults is refused for just one of them, and which one isn't promised.

@@ -101,14 +101,35 @@ For every scheme and item:
 - The generous category is never below the cautious one.
 - An item that's as good as a profile on every criterion gets at least its category. One that's
   worse by more than the margin on every criterion never does.
-- Each vote has the right agreement and the right criteria on each side, and each outcome is right.
-- The bands cover every level above 0, give the right categories at each, and differ from their
-  neighbors.
+- No item lands in a category that lies between two equal profiles.
+- Each vote has the right agreement and the right criteria on each side, with none left out or
+  counted twice, and each outcome is right.
+- Every level above 0 is in exactly one band, which gives the right categories at that level. Each
+  band differs from its neighbors.
+
+For anything that you pass in:
+
 - A scheme is refused exactly when it has one of the faults above, and otherwise holds what you gave.
-- `grade` always ends and never panics, given enough memory.
+  A refusal names a fault that the scheme really has, and the criterion or category that has it.
+- A share is refused exactly when it isn't from 0 to 1 or its whole isn't positive, and an item
+  exactly when it has the wrong number of scores. Those refusals hold the numbers at fault.
+- A share has the value that you gave, in lowest terms, so two shares are `==` exactly when their
+  values are equal. It prints as a percentage exactly when it's a whole one, and is never rounded.
+  Its float is from 0 to 1.
+- Each of the package's functions ends and never panics, given enough memory. That includes
+  `Scheme(…)`, `Share(…)`, `grade` and printing.
 
-The rules are written out in rules.stet. The claims are in proved.stet and on `Scheme`'s functions.
+The rules are written out in rules.stet, and the proofs can't tell whether those are the rules that
+your committee means. They also take Stet's standard library as right. `Amount` is its `Decimal`, so
+your own arithmetic on Amounts can still overflow. The claims are in proved.stet and on the types
+and functions that they describe.
 
-Which fault a refusal names, the wording of messages, and how shares print, convert to floats and
-compare with `==` are only tested, by examples. Grades are also tested against a plain model, on
-generated schemes.
+## What's only tested
+
+- The wording of each refusal's message.
+- A criterion's defaults, and an Amount's places and range.
+- That a share's float is close to its value.
+- That the example above and the demo print what they should.
+
+Grades are also tested against a plain model, on generated schemes. Nothing checks speed or memory:
+the time above was measured by hand.
