@@ -34,6 +34,10 @@ pub spec fn is_vetoed(criteria: [Criterion], a: [Amount], b: [Amount]) -> Bool {
   any at in 0..criteria.size { vetoes(criteria, a, b, at) }
 }
 
+// This is a constant because a program that imports the package can't use a rule that calls
+// ordinary code, even `Int.max_value()`, to show that nothing panics.
+const max_total_weight = Int.max_value()
+
 pub spec fn total_weight(criteria: [Criterion]) -> Int {
   criteria.sum(criterion => criterion.weight.units)
 }
@@ -61,7 +65,7 @@ pub spec fn names(criteria: [Criterion], count: Int, matches: fn(Int) -> Bool) -
 }
 
 pub spec fn are_sound(criteria: [Criterion]) -> Bool {
-  0 < total_weight(criteria) <= Int.max_value() and every criterion in criteria {
+  0 < total_weight(criteria) <= max_total_weight and every criterion in criteria {
     criterion.weight >= 0
       and criterion.margin >= 0
       and (if criterion.veto_gap is some(gap) { gap > criterion.margin })
@@ -139,7 +143,7 @@ pub spec fn has_fault(
       each.name == name and each.veto_gap is some(gap) and gap <= each.margin
     }
     :no_weight => total_weight(criteria) == 0
-    :too_much_weight => total_weight(criteria) > Int.max_value()
+    :too_much_weight => total_weight(criteria) > max_total_weight
     :repeated_criterion(name) => is_repeated(criteria.map(criterion => criterion.name), name)
     :repeated_category(name) =>
       is_repeated([lowest] + boundaries.map(boundary => boundary.category), name)

@@ -159,6 +159,7 @@ pub fn Scheme.grade(self, scores: [Amount]) -> Grade fails WrongScoreCount uses 
 }
 
 fn compare(criteria: [Criterion], scores: [Amount], boundary: Boundary) -> Comparison {
+  require scores.size == criteria.size, boundary.profile.size == criteria.size
   proved require rules.are_sound(criteria)
   claim result.category == boundary.category
   claim result.item.is_true_of(criteria, scores, boundary.profile)
