@@ -115,7 +115,7 @@ For anything that you pass in:
   exactly when it has the wrong number of scores. Those refusals hold the numbers at fault.
 - A share has the value that you gave, in lowest terms, so two shares are `==` exactly when their
   values are equal. It prints as a percentage exactly when it's a whole one, and is never rounded.
-  Its float is from 0 to 1.
+  Its float is from 0 to 1, and right to about 15 places.
 - Each of the package's functions ends and never panics, given enough memory. That includes
   `Scheme(…)`, `Share(…)`, `grade` and printing.
 
@@ -128,7 +128,6 @@ and functions that they describe.
 
 - The wording of each refusal's message.
 - A criterion's defaults, and an Amount's places and range.
-- That a share's float is close to its value.
 - That the example above and the demo print what they should.
 
 Grades are also tested against a plain model, on generated schemes. Nothing checks speed or memory:

@@ -61,6 +61,7 @@ pub fn Share.reaches(self, other: Share) -> Bool {
 // Returns an approximation from 0 to 1, as for a chart. Use `reaches` to compare shares.
 pub fn Share.to_float(self) -> F64 {
   claim 0.0 <= result <= 1.0
+  claim (result * F64(@whole) - F64(@part)).abs() <= 1e-15 * F64(@whole)
 
   F64(@part) / F64(@whole)
 }
