@@ -87,8 +87,9 @@ A vote passes when its agreement reaches the level and it has no vetoes.
 Unlike the textbook's optimistic procedure, the generous category never gets past a veto. A higher
 level can raise the generous category, since the profile has to reach that level too.
 
-Time and memory for a grade grow with criteria × boundaries. With 10 criteria and 4 boundaries, a
-million grades take about two seconds.
+Time and memory for a grade grow with criteria × boundaries, and with the length of the criteria's
+names, since each vote holds its own copy of them. With 10 criteria and 4 boundaries, a million
+grades take about two seconds.
 
 ## What's proved
 
@@ -128,7 +129,9 @@ and functions that they describe.
 
 - The wording of each refusal's message.
 - A criterion's defaults, and an Amount's places and range.
+- That schemes with 200,000 criteria, 200,000 boundaries or 1,000 of each are graded within loose
+  limits on time and memory.
 - That the example above and the demo print what they should.
 
-Grades are also tested against a plain model, on generated schemes. Nothing checks speed or memory:
-the time above was measured by hand.
+Grades are also tested against a plain model, on generated schemes. The time for a million grades was
+measured by hand.

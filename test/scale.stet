@@ -1,0 +1,35 @@
+// Grades an item under very large schemes, within limits that quadratic work would break.
+
+import tasks
+
+import outranking { Amount, Boundary, Criterion, Scheme, Share }
+
+// Each scheme takes well under a second, and under 200 MB.
+const limits = tasks.Limits { cpu: :total(15s), memory: 512 << 20 }
+
+// Boundary n needs n + 1 on each criterion. The item's scores rise evenly from 0 toward the highest
+// profile, which gives the votes as many different agreements as they can have.
+fn grade_staircase(criterion_count: Size, boundary_count: Size) -> (Size, Size) {
+  criteria = List.filled_by(criterion_count, at => Criterion { name: "{at}", weight: 1 })
+  boundaries = List.filled_by(boundary_count, at => Boundary {
+    category: "{at}",
+    profile: List.filled(criterion_count, Amount(at + 1)),
+  })
+
+  scores = List.filled_by(criterion_count, at => Amount(at * boundary_count / criterion_count))
+  grade = Scheme(criteria, "lowest", boundaries, Share(3, 4)).grade(scores)
+  (grade.cautious.rank, grade.generous.rank)
+}
+
+fn check(criterion_count: Size, boundary_count: Size, expected: (Size, Size)) {
+  ranks = tasks.isolated(limits: limits, () => grade_staircase(criterion_count, boundary_count))
+  if ranks != expected { panic("expected the ranks {expected}, but found {ranks}") }
+}
+
+// The item clears the boundaries that three quarters of its scores reach. It falls short of the
+// first one that three quarters of its scores don't exceed.
+fn main() {
+  check(4, 200_000, (50_000, 99_999))
+  check(200_000, 8, (2, 4))
+  check(1000, 1000, (250, 748))
+}
