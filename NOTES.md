@@ -5,6 +5,12 @@
   procedure (ELECTRE TRI) lets a vetoed item past a boundary when its strengths keep the profile
   from outranking it, so a low price could make up for a terrible safety record. SPEC.md says that
   no strength offsets a veto, so a vetoed boundary stops both categories.
+- **Should a large lead lift the generous category?** Here it does, as in the textbook. An item that
+  leads by a veto gap vetoes the profile's vote, so only a veto of the item can stop it generously.
+  That's so even if the criterion that it leads on weighs 0, and no weight is in its favor. The
+  alternative is for only an item's shortfalls to veto.
+- **Should a level of a half or less be allowed?** Here any level above 0 is, so an item can clear a
+  boundary without a majority of the weight. The textbook's levels start at a half.
 - **Does a shortfall of exactly the veto gap veto?** Here it does, as the safer reading. A shortfall
   of exactly the margin still agrees.
 - **Can a criterion partly agree?** Not here. SPEC.md gives margins and veto gaps but no preference

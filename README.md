@@ -85,7 +85,8 @@ A vote passes when its agreement reaches the level and it has no vetoes.
 | `:undecided` | Neither passes | stops | goes on |
 
 Unlike the textbook's optimistic procedure, the generous category never gets past a veto. A higher
-level can raise the generous category, since the profile has to reach that level too.
+level can raise the generous category, since the profile has to reach that level too. So can adding a
+veto gap, since an item that leads by that much vetoes the profile, whatever the criterion weighs.
 
 Time and memory for a grade grow with criteria × boundaries, and with the length of the criteria's
 names, since each vote holds its own copy of them. With 10 criteria and 4 boundaries, a million
