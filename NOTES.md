@@ -27,6 +27,7 @@
    reported agreement levels and nowhere else. Every level above 0 is in exactly one band.
 7. Shares of equal value are `==`, and print alike.
 8. No input makes a call panic or run forever. Bad input is refused, for a fault that it really has.
+9. A program that forbids panics and endless loops can use all of the package.
 
 ## Other rules
 - Two neighboring profiles may be equal. No item then lands in the category between them.

@@ -132,6 +132,8 @@ and functions that they describe.
 - A criterion's defaults, and an Amount's places and range.
 - That schemes with 200,000 criteria, 200,000 boundaries or 1,000 of each are graded within loose
   limits on time and memory.
+- That a program which says `must not panic` and `must terminate` can call every function.
+  `stet add` mentions one loop that may not end, but such a program proves that it does.
 - That the example above and the demo print what they should.
 
 Grades are also tested against a plain model, on generated schemes. The time for a million grades was
