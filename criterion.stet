@@ -1,6 +1,6 @@
 // A criterion, and where it stands when one score is held against another.
 
-// Scores, weights, margins and veto gaps are exact decimals. With floats, 0.8 - 0.7 would exceed a
+// Scores, weights, margins and gaps are exact decimals. With floats, 0.8 - 0.7 would exceed a
 // margin of 0.1.
 pub type Amount = Decimal(6)
 
@@ -13,6 +13,10 @@ pub data Criterion {
   better: Direction = :higher,
   // A score that's worse by no more than this counts as just as good.
   margin: Amount = 0,
+  // A score that's worse by this much or more gets none of the weight, and one between the margin
+  // and this gets part of it. It can't be below the margin or above the veto gap. Leaving it out is
+  // like setting it to the margin.
+  preference_gap: Amount? = none,
   // A score that's worse by this much or more vetoes. It has to be larger than the margin.
   veto_gap: Amount? = none,
 }

@@ -13,6 +13,10 @@ pub spec fn worse_by(criterion: Criterion, score: Amount, reference: Amount) -> 
   }
 }
 
+pub spec fn preference_gap(criterion: Criterion) -> Int {
+  if criterion.preference_gap is some(gap) { gap.units } else { criterion.margin.units }
+}
+
 // Whether there's a criterion at this position, with a score in both lists.
 pub spec fn is_scored(criteria: [Criterion], a: [Amount], b: [Amount], at: Int) -> Bool {
   0 <= at < criteria.size and at < a.size and at < b.size
@@ -69,6 +73,8 @@ pub spec fn are_sound(criteria: [Criterion]) -> Bool {
     criterion.weight >= 0
       and criterion.margin >= 0
       and (if criterion.veto_gap is some(gap) { gap > criterion.margin })
+      and preference_gap(criterion) >= criterion.margin.units
+      and (if criterion.veto_gap is some(gap) { preference_gap(criterion) <= gap.units })
   }
 }
 
@@ -141,6 +147,15 @@ pub spec fn has_fault(
     :negative_margin(name) => any each in criteria { each.name == name and each.margin < 0 }
     :veto_within_margin(name) => any each in criteria {
       each.name == name and each.veto_gap is some(gap) and gap <= each.margin
+    }
+    :preference_below_margin(name) => any each in criteria {
+      each.name == name and each.preference_gap is some(gap) and gap < each.margin
+    }
+    :preference_above_veto(name) => any each in criteria {
+      each.name == name
+        and each.preference_gap is some(preference)
+        and each.veto_gap is some(veto)
+        and preference > veto
     }
     :no_weight => total_weight(criteria) == 0
     :too_much_weight => total_weight(criteria) > max_total_weight

@@ -32,6 +32,8 @@ pub type InvalidScheme =
   | negative_weight(Text)
   | negative_margin(Text)
   | veto_within_margin(Text)
+  | preference_below_margin(Text)
+  | preference_above_veto(Text)
   | no_weight
   | too_much_weight
   | repeated_criterion(Text)
@@ -46,6 +48,8 @@ pub InvalidScheme is Shown {
       :negative_weight(name) => "the weight of {name} is negative"
       :negative_margin(name) => "the margin of {name} is negative"
       :veto_within_margin(name) => "the veto gap of {name} has to be larger than its margin"
+      :preference_below_margin(name) => "the preference gap of {name} is below its margin"
+      :preference_above_veto(name) => "the preference gap of {name} is above its veto gap"
       :no_weight => "at least one criterion needs a weight above 0"
       :too_much_weight => "the weights add up to more than {Amount.units(Int.max_value())}"
       :repeated_criterion(name) => "two criteria are named {name}"
@@ -180,6 +184,13 @@ fn check_criteria(criteria: [Criterion]) fails InvalidScheme {
     if criterion.margin < 0 { fail :negative_margin(criterion.name) }
     if criterion.veto_gap is some(gap) and gap <= criterion.margin {
       fail :veto_within_margin(criterion.name)
+    }
+
+    if criterion.preference_gap is some(preference) {
+      if preference < criterion.margin { fail :preference_below_margin(criterion.name) }
+      if criterion.veto_gap is some(veto) and preference > veto {
+        fail :preference_above_veto(criterion.name)
+      }
     }
   }
 

@@ -19,6 +19,18 @@ test "a criterion has to make sense" {
   expect with_criteria([cost, safety, cost]) fails :repeated_criterion("cost")
 }
 
+test "a preference gap is from the margin to the veto gap" {
+  expect with_criteria([
+    cost,
+    Criterion { ..safety, preference_gap: each(-1, 0, 1.999999) },
+  ]) fails :preference_below_margin("safety")
+  expect with_criteria([
+    cost,
+    Criterion { ..safety, preference_gap: 10.000001 },
+  ]) fails :preference_above_veto("safety")
+  expect with_criteria([Criterion { ..safety, preference_gap: each(2, 10) }]).criteria.size == 1
+}
+
 test "the total weight has to be positive, and fit in an Amount" {
   weightless = Criterion { ..safety, weight: 0 }
   heaviest = Criterion { ..cost, weight: Amount.units(Int.max_value()) }
@@ -61,6 +73,8 @@ test message {
   :negative_weight("cost")              => "the weight of cost is negative"
   :negative_margin("cost")              => "the margin of cost is negative"
   :veto_within_margin("cost")           => "the veto gap of cost has to be larger than its margin"
+  :preference_below_margin("cost")      => "the preference gap of cost is below its margin"
+  :preference_above_veto("cost")        => "the preference gap of cost is above its veto gap"
   :no_weight                            => "at least one criterion needs a weight above 0"
   :too_much_weight                      => "the weights add up to more than 9223372036854.775807"
   :repeated_criterion("cost")           => "two criteria are named cost"

@@ -5,9 +5,15 @@ import outranking {
   Amount, Boundary, Criterion, Direction, InvalidScheme, InvalidShare, Scheme, Share,
 }
 
-test "by default, higher is better, with no margin and no veto" {
-  expect Criterion { name: "cost", weight: 1 }
-    == Criterion { name: "cost", weight: 1, better: Direction.higher, margin: 0, veto_gap: none }
+test "by default, higher is better, with no margin, no preference gap and no veto" {
+  expect Criterion { name: "cost", weight: 1 } == Criterion {
+    name: "cost",
+    weight: 1,
+    better: Direction.higher,
+    margin: 0,
+    preference_gap: none,
+    veto_gap: none,
+  }
 }
 
 test "an amount has six places, and goes up to about 9 trillion either way" {
