@@ -1,5 +1,7 @@
 // A criterion, and where it stands when one score is held against another.
 
+import ./rules
+
 // Scores, weights, margins and gaps are exact decimals. With floats, 0.8 - 0.7 would exceed a
 // margin of 0.1.
 pub type Amount = Decimal(6)
@@ -37,4 +39,11 @@ internal fn Criterion.shortfall(self, score: Amount, reference: Amount) -> i128 
     :higher => i128(reference.units) - score.units
     :lower => i128(score.units) - reference.units
   }
+}
+
+// Returns the distance from the margin to the preference gap, in an Amount's units.
+internal fn Criterion.span(self) -> Int {
+  proved require rules.is_sound(self)
+
+  (@preference_gap else @margin).units - @margin.units
 }

@@ -17,6 +17,8 @@ pub spec fn preference_gap(criterion: Criterion) -> Int {
   if criterion.preference_gap is some(gap) { gap.units } else { criterion.margin.units }
 }
 
+pub spec fn span(criterion: Criterion) -> Int { preference_gap(criterion) - criterion.margin.units }
+
 // Whether there's a criterion at this position, with a score in both lists.
 pub spec fn is_scored(criteria: [Criterion], a: [Amount], b: [Amount], at: Int) -> Bool {
   0 <= at < criteria.size and at < a.size and at < b.size
@@ -38,9 +40,10 @@ pub spec fn is_vetoed(criteria: [Criterion], a: [Amount], b: [Amount]) -> Bool {
   any at in 0..criteria.size { vetoes(criteria, a, b, at) }
 }
 
-// This is a constant because a program that imports the package can't use a rule that calls
-// ordinary code, even `Int.max_value()`, to show that nothing panics.
-const max_total_weight = Int.max_value()
+// The largest whole that a share can have. It's a constant because a program that imports the
+// package can't use a rule that calls ordinary code, even `Int.max_value()`, to show that nothing
+// panics.
+pub const max_whole = Int.max_value()
 
 pub spec fn total_weight(criteria: [Criterion]) -> Int {
   criteria.sum(criterion => criterion.weight.units)
@@ -68,14 +71,44 @@ pub spec fn names(criteria: [Criterion], count: Int, matches: fn(Int) -> Bool) -
     + if matches(count - 1) { [criteria[count - 1].name] } else { [] }
 }
 
+pub spec fn is_sound(criterion: Criterion) -> Bool {
+  criterion.weight >= 0
+    and 0 <= criterion.margin.units <= preference_gap(criterion)
+    and if criterion.veto_gap is some(gap) {
+      gap > criterion.margin and gap.units >= preference_gap(criterion)
+    }
+}
+
 pub spec fn are_sound(criteria: [Criterion]) -> Bool {
-  0 < total_weight(criteria) <= max_total_weight and every criterion in criteria {
-    criterion.weight >= 0
-      and criterion.margin >= 0
-      and (if criterion.veto_gap is some(gap) { gap > criterion.margin })
-      and preference_gap(criterion) >= criterion.margin.units
-      and (if criterion.veto_gap is some(gap) { preference_gap(criterion) <= gap.units })
-  }
+  0 < total_weight(criteria) <= max_whole and every criterion in criteria { is_sound(criterion) }
+}
+
+// Whether the sum of the weights as their smallest whole proportions, times the least common
+// multiple of the spans, is more than a share's whole can be.
+pub spec fn are_too_fine(criteria: [Criterion]) -> Bool {
+  unit = weight_unit(criteria)
+  unit > 0 and total_weight(criteria) / unit * common_span(criteria) > max_whole
+}
+
+// The greatest common divisor of the weights.
+pub spec fn weight_unit(criteria: [Criterion]) -> Int {
+  last = criteria.last() else return 0
+  gcd(weight_unit(criteria[..criteria.size - 1]), last.weight.units)
+}
+
+// The least common multiple of the spans that aren't 0.
+pub spec fn common_span(criteria: [Criterion]) -> Int {
+  last = criteria.last() else return 1
+  before = common_span(criteria[..criteria.size - 1])
+  if span(last) > 0 { before * span(last) / gcd(before, span(last)) } else { before }
+}
+
+// Euclid's algorithm, for numbers that aren't negative.
+pub spec fn gcd(a: Int, b: Int) -> Int {
+  claim if a > 0 or b > 0 { result > 0 }
+  decreases max(b, 0)
+
+  if b <= 0 { a } else { gcd(b, a % b) }
 }
 
 // Whether `a` is no worse than `b` on any criterion, without the help of margins.
@@ -158,7 +191,8 @@ pub spec fn has_fault(
         and preference > veto
     }
     :no_weight => total_weight(criteria) == 0
-    :too_much_weight => total_weight(criteria) > max_total_weight
+    :too_much_weight => total_weight(criteria) > max_whole
+    :too_fine => are_too_fine(criteria)
     :repeated_criterion(name) => is_repeated(criteria.map(criterion => criterion.name), name)
     :repeated_category(name) =>
       is_repeated([lowest] + boundaries.map(boundary => boundary.category), name)

@@ -3,6 +3,7 @@
 import ./comparison { Comparison }
 import ./criterion { Amount, Criterion }
 import ./grade { Category, Grade }
+import ./points { allot, are_exact }
 import ./rules
 import ./share { Share }
 import ./vote
@@ -22,11 +23,16 @@ pub type Scheme {
   pub readonly boundaries: List<Boundary>,
   // The share of the total weight that has to agree.
   pub readonly level: Share,
+  // Each criterion's weight, in the points that votes are counted in.
+  points: List<Int>,
 }
   claim rules.are_sound(@criteria) and rules.are_ordered(@criteria, @boundaries)
+  claim are_exact(@points, @criteria)
   claim @level.part > 0
   claim @categories.size == @boundaries.size + 1
   claim every rank, category in @categories { category.rank == rank }
+
+pub Scheme is Equal
 
 pub type InvalidScheme =
   | negative_weight(Text)
@@ -36,6 +42,7 @@ pub type InvalidScheme =
   | preference_above_veto(Text)
   | no_weight
   | too_much_weight
+  | too_fine
   | repeated_criterion(Text)
   | repeated_category(Text)
   | wrong_profile_size(Text)
@@ -52,6 +59,8 @@ pub InvalidScheme is Shown {
       :preference_above_veto(name) => "the preference gap of {name} is above its veto gap"
       :no_weight => "at least one criterion needs a weight above 0"
       :too_much_weight => "the weights add up to more than {Amount.units(Int.max_value())}"
+      :too_fine =>
+        "the preference gaps are too fine to grade exactly: try rounder gaps, margins or weights"
       :repeated_criterion(name) => "two criteria are named {name}"
       :repeated_category(name) => "two categories are named {name}"
       :wrong_profile_size(category) =>
@@ -75,6 +84,7 @@ pub fn Scheme.new(
   claim terminates
   claim succeeds
     == (rules.are_sound(old criteria)
+      and not rules.are_too_fine(old criteria)
       and rules.are_ordered(old criteria, old boundaries)
       and rules.are_distinct((old criteria).map(criterion => criterion.name))
       and rules.are_distinct([old lowest] + (old boundaries).map(boundary => boundary.category))
@@ -107,8 +117,9 @@ pub fn Scheme.new(
   // At 0, an item would clear a boundary with nothing in its favor.
   if level.part == 0 { fail :zero_level }
 
+  points = allot(criteria) else fail :too_fine
   categories = List.filled_by(names.size, rank => Category { rank, name: names[rank] })
-  Scheme { criteria, categories, boundaries, level }
+  Scheme { criteria, categories, boundaries, level, points }
 }
 
 pub data WrongScoreCount { expected: Size, found: Size }

@@ -46,6 +46,13 @@ test "weights whose total fits aren't refused as too much, even if the first few
   expect with_criteria([heaviest, safety, negative]) fails :negative_weight("cost")
 }
 
+test "gaps are too fine once the weights times the spans pass the limit" {
+  // The weights are 1 to 1, so the span can be half of the limit.
+  widest = Criterion { ..cost, margin: 1, preference_gap: 4611686018428.387903 }
+  expect with_criteria([widest, safety]).criteria.size == 2
+  expect with_criteria([Criterion { ..widest, margin: 0.999999 }, safety]) fails :too_fine
+}
+
 test "a profile has a score for each criterion" {
   expect with_profiles([90], [80, 70]) fails :wrong_profile_size("fair")
   expect with_profiles([90, 50], [80, 70, 1]) fails :wrong_profile_size("good")
@@ -77,6 +84,7 @@ test message {
   :preference_above_veto("cost")        => "the preference gap of cost is above its veto gap"
   :no_weight                            => "at least one criterion needs a weight above 0"
   :too_much_weight                      => "the weights add up to more than 9223372036854.775807"
+  :too_fine                             => "the preference gaps are too fine to grade exactly: try rounder gaps, margins or weights"
   :repeated_criterion("cost")           => "two criteria are named cost"
   :repeated_category("good")            => "two categories are named good"
   :wrong_profile_size("good")           => "the profile of good needs one score for each criterion"

@@ -22,10 +22,18 @@ import committee/outranking { Amount, Boundary, Criterion, Scheme, Share }
 fn use_everything(numbers: [Int]) {
   [part, whole, percent, ..] = numbers else return
   amounts = numbers.map(number => Amount.units(number))
-  criteria = amounts.map(weight => Criterion { name: "{weight}", weight })
+  criteria = amounts.map(weight => Criterion {
+    name: "{weight}",
+    weight,
+    preference_gap: amounts.last(),
+  })
   approved = Boundary { category: "approved", profile: amounts }
   scheme = Scheme.new(criteria, "rejected", [approved], Share.new(part, whole))
   grade = scheme.grade(amounts.reversed())
+
+  // Only another package would notice if schemes couldn't be compared, or used as keys.
+  other = Scheme.new(criteria, "all", [], scheme.level)
+  Console.print("{scheme == other} {Set.of([scheme, other]).size}")
 
   level = Share.percent(percent)
   Console.print("{level} {level.to_float()} {level.reaches(scheme.level)} {level == scheme.level}")
