@@ -1,6 +1,7 @@
 // A criterion, and where it stands when one score is held against another.
 
 import ./rules
+import ./share { Share }
 
 // Scores, weights, margins and gaps are exact decimals. With floats, 0.8 - 0.7 would exceed a
 // margin of 0.1.
@@ -23,13 +24,21 @@ pub data Criterion {
   veto_gap: Amount? = none,
 }
 
-internal type Stance = agrees | objects | vetoes
+// A criterion that partly agrees gives that share of its weight.
+internal type Stance = agrees | partly_agrees(Share) | objects | vetoes
 
 // Says what this criterion makes of the statement "`score` is at least as good as `reference`".
 internal fn Criterion.stance(self, score: Amount, reference: Amount) -> Stance {
+  proved require rules.is_sound(self)
+
   shortfall = @shortfall(score, reference)
   if @veto_gap is some(gap) and shortfall >= gap.units { return :vetoes }
-  if shortfall <= @margin.units { :agrees } else { :objects }
+  if shortfall <= @margin.units { return :agrees }
+  if @preference_gap is some(gap) and shortfall < gap.units {
+    return :partly_agrees(share.reduced(Int(gap.units - shortfall), @span()))
+  }
+
+  :objects
 }
 
 // Returns how much worse `score` is than `reference`, in an Amount's units, or a negative number if

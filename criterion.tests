@@ -26,3 +26,18 @@ test "without a gap, even the widest shortfall only objects" {
   expect size.stance(lowest, highest) == :objects
   expect size.stance(highest, lowest) == :agrees
 }
+
+test "between the margin and the preference gap, a criterion partly agrees" {
+  cost = Criterion { name: "cost", weight: 1, better: :lower, margin: 5, preference_gap: 9 }
+  expect cost.stance(75, 70) == :agrees
+  expect cost.stance(75.000001, 70) == :partly_agrees(Share(3_999_999, 4_000_000))
+  expect cost.stance(76, 70) == :partly_agrees(Share(3, 4))
+  expect cost.stance(78.999999, 70) == :partly_agrees(Share(1, 4_000_000))
+  expect cost.stance(79, 70) == :objects
+}
+
+test "where the two gaps are equal, partial agreement runs right up to the veto" {
+  safety = Criterion { name: "safety", weight: 1, preference_gap: 20, veto_gap: 20 }
+  expect safety.stance(50.000001, 70) == :partly_agrees(Share(1, 20_000_000))
+  expect safety.stance(50, 70) == :vetoes
+}

@@ -29,6 +29,7 @@ pub type Comparison = comparison.Comparison
 pub type Outcome = comparison.Outcome
 pub type Band = grade.Band
 pub type Vote = vote.Vote
+pub type PartialSupport = vote.PartialSupport
 
 // What's refused.
 pub type InvalidScheme = scheme.InvalidScheme

@@ -59,17 +59,17 @@ pub proof fn meeting_a_profile_is_enough(scheme: Scheme, scores: [Amount], bound
   clearing_reaches_down(scheme, scores, boundary)
 }
 
-// Nobody who is clearly worse than a profile on every criterion gets its category, even generously.
+// Nobody who has every criterion against them gets a profile's category, even generously.
 pub proof fn failing_everywhere_is_never_enough(scheme: Scheme, scores: [Amount], boundary: Size) {
   require scores.size == scheme.criteria.size, boundary < scheme.boundaries.size
   require every at in 0..scores.size {
-    not rules.agrees(scheme.criteria, scores, scheme.boundaries[boundary].profile, at)
+    rules.objects(scheme.criteria, scores, scheme.boundaries[boundary].profile, at)
   }
 
   claim scheme.grade(scores).generous.rank <= boundary
 
   profile = scheme.boundaries[boundary].profile
-  prove rules.agreeing_weight(scheme.criteria, scores, profile, scores.size) == 0
+  prove rules.given_weight(scheme.criteria, scores, profile, scores.size).part == 0
   unanimous(scheme.criteria, profile, scores, scores.size)
   prove rules.stops(scheme, scores, scheme.level, boundary)
 }
@@ -151,5 +151,7 @@ proof fn wider_lead(
 
 proof fn unanimous(criteria: [Criterion], a: [Amount], b: [Amount], count: Size) {
   require rules.are_sound(criteria), rules.dominates(criteria, a, b), count <= criteria.size
-  claim rules.agreeing_weight(criteria, a, b, count) == rules.total_weight(criteria[..count])
+
+  spec given = rules.given_weight(criteria, a, b, count)
+  claim given.part == rules.total_weight(criteria[..count]) * given.whole
 }

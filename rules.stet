@@ -30,6 +30,16 @@ pub spec fn agrees(criteria: [Criterion], a: [Amount], b: [Amount], at: Int) -> 
     and worse_by(criteria[at], a[at], b[at]) <= criteria[at].margin.units
 }
 
+pub spec fn partly_agrees(criteria: [Criterion], a: [Amount], b: [Amount], at: Int) -> Bool {
+  is_scored(criteria, a, b, at)
+    and criteria[at].margin.units < worse_by(criteria[at], a[at], b[at])
+    and worse_by(criteria[at], a[at], b[at]) < preference_gap(criteria[at])
+}
+
+pub spec fn objects(criteria: [Criterion], a: [Amount], b: [Amount], at: Int) -> Bool {
+  not agrees(criteria, a, b, at) and not partly_agrees(criteria, a, b, at)
+}
+
 pub spec fn vetoes(criteria: [Criterion], a: [Amount], b: [Amount], at: Int) -> Bool {
   is_scored(criteria, a, b, at)
     and criteria[at].veto_gap is some(gap)
@@ -49,18 +59,43 @@ pub spec fn total_weight(criteria: [Criterion]) -> Int {
   criteria.sum(criterion => criterion.weight.units)
 }
 
-// The weight that agrees, among the first `count` criteria.
-pub spec fn agreeing_weight(criteria: [Criterion], a: [Amount], b: [Amount], count: Int) -> Int {
-  if count <= 0 { return 0 }
-  last = count - 1
-  agreeing_weight(criteria, a, b, last)
-    + if agrees(criteria, a, b, last) { criteria[last].weight.units } else { 0 }
+// Unlike a Share's, these numbers have no limit, and needn't be in lowest terms.
+pub spec data Fraction { part: Int, whole: Int }
+
+// How much of its own weight the criterion at this position gives.
+pub spec fn support(criteria: [Criterion], a: [Amount], b: [Amount], at: Int) -> Fraction {
+  claim 0 <= result.part <= result.whole and result.whole > 0
+
+  if agrees(criteria, a, b, at) { return Fraction { part: 1, whole: 1 } }
+  if objects(criteria, a, b, at) { return Fraction { part: 0, whole: 1 } }
+  Fraction {
+    part: preference_gap(criteria[at]) - worse_by(criteria[at], a[at], b[at]),
+    whole: span(criteria[at]),
+  }
 }
 
-// Enough weight agrees that `a` is at least as good as `b`, and nothing vetoes.
+// Returns `sum + weight * fraction`.
+pub spec fn add_weighted(sum: Fraction, weight: Int, fraction: Fraction) -> Fraction {
+  Fraction {
+    part: sum.part * fraction.whole + weight * fraction.part * sum.whole,
+    whole: sum.whole * fraction.whole,
+  }
+}
+
+// The weight that the first `count` criteria give.
+pub spec fn given_weight(criteria: [Criterion], a: [Amount], b: [Amount], count: Int) -> Fraction {
+  claim result.whole > 0
+
+  if count <= 0 or count > criteria.size { return Fraction { part: 0, whole: 1 } }
+  last = count - 1
+  before = given_weight(criteria, a, b, last)
+  add_weighted(before, criteria[last].weight.units, support(criteria, a, b, last))
+}
+
+// The weight given to "`a` is at least as good as `b`" reaches the level, and nothing vetoes.
 pub spec fn outranks(criteria: [Criterion], a: [Amount], b: [Amount], level: Share) -> Bool {
-  agreeing_weight(criteria, a, b, criteria.size) * level.whole
-      >= level.part * total_weight(criteria)
+  given = given_weight(criteria, a, b, criteria.size)
+  given.part * level.whole >= level.part * total_weight(criteria) * given.whole
     and not is_vetoed(criteria, a, b)
 }
 

@@ -162,7 +162,7 @@ pub fn Scheme.grade(self, scores: [Amount]) -> Grade fails WrongScoreCount uses 
     fail WrongScoreCount { expected: @criteria.size, found: scores.size }
   }
 
-  comparisons = @boundaries.map(boundary => compare(@criteria, scores, boundary))
+  comparisons = @boundaries.map(boundary => compare(@criteria, @points, scores, boundary))
   prove every level: Share {
     rules.is_cautious_rank(self, scores, level, comparison.cautious_rank(comparisons, level))
       and rules.is_generous_rank(self, scores, level, comparison.generous_rank(comparisons, level))
@@ -173,17 +173,22 @@ pub fn Scheme.grade(self, scores: [Amount]) -> Grade fails WrongScoreCount uses 
   grade.from_comparisons(comparisons, @categories, @level)
 }
 
-fn compare(criteria: [Criterion], scores: [Amount], boundary: Boundary) -> Comparison {
+fn compare(
+  criteria: [Criterion],
+  points: [Int],
+  scores: [Amount],
+  boundary: Boundary,
+) -> Comparison {
   require scores.size == criteria.size, boundary.profile.size == criteria.size
-  proved require rules.are_sound(criteria)
+  proved require rules.are_sound(criteria), are_exact(points, criteria)
   claim result.category == boundary.category
   claim result.item.is_true_of(criteria, scores, boundary.profile)
   claim result.profile.is_true_of(criteria, boundary.profile, scores)
 
   Comparison {
     category: boundary.category,
-    item: vote.hold(criteria, scores, boundary.profile),
-    profile: vote.hold(criteria, boundary.profile, scores),
+    item: vote.hold(criteria, points, scores, boundary.profile),
+    profile: vote.hold(criteria, points, boundary.profile, scores),
   }
 }
 

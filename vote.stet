@@ -1,17 +1,27 @@
 // The criteria's vote on whether one list of scores is at least as good as another.
 
 import ./criterion { Amount, Criterion }
+import ./points { are_exact }
 import ./rules
 import ./share { Share }
 
-// Each criterion is named in either `in_favor` or `against`, in the order that they were given.
+// Each criterion is named in just one of `in_favor`, `partly_in_favor` and `against`, in the order
+// that they were given.
 pub data Vote {
-  // The share of the total weight that's in favor.
+  // The share of the total weight that was given, in full or in part.
   agreement: Share,
   in_favor: List<Text>,
+  partly_in_favor: List<PartialSupport> = [],
   against: List<Text>,
   // Those of `against` that veto.
   vetoes: List<Text>,
+}
+
+// A criterion whose shortfall is between its margin and its preference gap.
+pub data PartialSupport {
+  name: Text,
+  // How much of its own weight it gave, which is above 0 and below 1.
+  fraction: Share,
 }
 
 // Whether enough weight agrees and nothing vetoes.
@@ -22,36 +32,44 @@ pub fn Vote.passes(self, level: Share) -> Bool {
 }
 
 // Votes on "`scores` is at least as good as `reference`".
-pub fn hold(criteria: [Criterion], scores: [Amount], reference: [Amount]) -> Vote {
+pub fn hold(criteria: [Criterion], points: [Int], scores: [Amount], reference: [Amount]) -> Vote {
   require scores.size == criteria.size, reference.size == criteria.size
-  proved require rules.are_sound(criteria)
+  proved require rules.are_sound(criteria), are_exact(points, criteria)
   claim result.is_true_of(criteria, scores, reference)
 
   // Whatever the rules say, no criterion is left out or counted twice, and a veto is a vote
   // against.
-  claim result.in_favor.size + result.against.size == criteria.size
+  claim result.in_favor.size + result.partly_in_favor.size + result.against.size == criteria.size
   claim every each in criteria {
-    result.in_favor.has(each.name) or result.against.has(each.name)
+    result.in_favor.has(each.name)
+      or result.partly_in_favor.any(partial => partial.name == each.name)
+      or result.against.has(each.name)
   }
 
   claim every name in result.vetoes { result.against.has(name) }
 
   var in_favor = List<Text>(), against = List<Text>(), vetoes = List<Text>()
-  var agreeing_weight = 0, total_weight = 0
+  var partly_in_favor = List<PartialSupport>()
+  var given = 0, total = 0
   for at, criterion in criteria {
-    invariant total_weight == rules.total_weight(criteria[..at])
-    invariant agreeing_weight == rules.agreeing_weight(criteria, scores, reference, at)
+    invariant total == points[..at].sum()
     invariant in_favor
       == rules.names(criteria, at, i => rules.agrees(criteria, scores, reference, i))
     invariant against
-      == rules.names(criteria, at, i => not rules.agrees(criteria, scores, reference, i))
+      == rules.names(criteria, at, i => rules.objects(criteria, scores, reference, i))
     invariant vetoes == rules.names(criteria, at, i => rules.vetoes(criteria, scores, reference, i))
 
-    total_weight += criterion.weight.units
+    total += points[at]
     match criterion.stance(scores[at], reference[at]) {
       :agrees => {
         in_favor.push(criterion.name)
-        agreeing_weight += criterion.weight.units
+        given += points[at]
+      }
+      :partly_agrees(fraction) => {
+        partly_in_favor.push(PartialSupport { name: criterion.name, fraction })
+
+        // This leaves no remainder, since the points are a multiple of the span.
+        given += Int(i128(points[at]) * fraction.part / fraction.whole)
       }
       :objects => against.push(criterion.name)
       :vetoes => {
@@ -61,15 +79,37 @@ pub fn hold(criteria: [Criterion], scores: [Amount], reference: [Amount]) -> Vot
     }
   }
 
-  Vote { agreement: share.reduced(agreeing_weight, total_weight), in_favor, against, vetoes }
+  Vote { agreement: share.reduced(given, total), in_favor, partly_in_favor, against, vetoes }
 }
 
 // Whether this is the vote that the rules give on "`a` is at least as good as `b`".
 pub spec fn Vote.is_true_of(self, criteria: [Criterion], a: [Amount], b: [Amount]) -> Bool {
-  @agreement.part * rules.total_weight(criteria)
-      == rules.agreeing_weight(criteria, a, b, criteria.size) * @agreement.whole
+  given = rules.given_weight(criteria, a, b, criteria.size)
+  @agreement.part * rules.total_weight(criteria) * given.whole == given.part * @agreement.whole
     and @in_favor == rules.names(criteria, criteria.size, i => rules.agrees(criteria, a, b, i))
-    and @against == rules.names(criteria, criteria.size, i => not rules.agrees(criteria, a, b, i))
+    and are_the_partial_supports(@partly_in_favor, criteria, a, b, criteria.size)
+    and @against == rules.names(criteria, criteria.size, i => rules.objects(criteria, a, b, i))
     and @vetoes == rules.names(criteria, criteria.size, i => rules.vetoes(criteria, a, b, i))
     and (@vetoes.size > 0) == rules.is_vetoed(criteria, a, b)
+}
+
+// Whether these are the criteria that partly agree, among the first `count`, with their fractions.
+spec fn are_the_partial_supports(
+  partials: [PartialSupport],
+  criteria: [Criterion],
+  a: [Amount],
+  b: [Amount],
+  count: Int,
+) -> Bool {
+  if count <= 0 { return partials.size == 0 }
+  at = count - 1
+  if not rules.partly_agrees(criteria, a, b, at) {
+    return are_the_partial_supports(partials, criteria, a, b, at)
+  }
+
+  last = partials.last() else return false
+  support = rules.support(criteria, a, b, at)
+  last.name == criteria[at].name
+    and last.fraction.part * support.whole == support.part * last.fraction.whole
+    and are_the_partial_supports(partials[..partials.size - 1], criteria, a, b, at)
 }

@@ -1,0 +1,186 @@
+// Worked examples of criteria that partly agree.
+
+import outranking { Amount, Boundary, Criterion, Grade, PartialSupport, Scheme, Share, Vote }
+
+// README.md's scheme, with preference gaps.
+fn suppliers(level: Share, safety_gap: Amount = 10) -> Scheme {
+  criteria: List<Criterion> = [
+    Criterion { name: "cost", weight: 40, better: :lower, margin: 2, preference_gap: 10 },
+    Criterion { name: "quality", weight: 35, margin: 0.5, preference_gap: 2 },
+    Criterion { name: "safety", weight: 25, margin: 3, preference_gap: safety_gap, veto_gap: 30 },
+  ]
+
+  boundaries: List<Boundary> = [
+    Boundary { category: "approved", profile: [120, 6, 70] },
+    Boundary { category: "preferred", profile: [100, 8, 85] },
+  ]
+
+  Scheme(criteria, "rejected", boundaries, level)
+}
+
+fn graded(scores: [Amount]) -> Grade { suppliers(Share(2, 3)).grade(scores) }
+
+fn with_one_profile(criteria: List<Criterion>, profile: List<Amount>, level: Share) -> Scheme {
+  Scheme(criteria, "rejected", [Boundary { category: "approved", profile }], level)
+}
+
+fn partly(name: Str, part: Int, whole: Int) -> PartialSupport {
+  PartialSupport { name, fraction: Share(part, whole) }
+}
+
+fn categories(grade: Grade) -> Text { "{grade.cautious.name} {grade.generous.name}" }
+
+fn bands(grade: Grade) -> List<Text> {
+  grade.bands.map(band => "{band.cautious.name} {band.generous.name} to {band.up_to}")
+}
+
+test "a cost just past the margin loses just a little weight" {
+  grade = graded([122.01, 10, 100])
+  expect categories(grade) == "approved preferred"
+  expect grade.comparisons[0].item == Vote {
+    agreement: Share(1999, 2000),
+    in_favor: ["quality", "safety"],
+    partly_in_favor: [partly("cost", 799, 800)],
+    against: [],
+    vetoes: [],
+  }
+
+  expect bands(grade) == [
+    "preferred preferred to 60%",
+    "approved preferred to 1999/2000",
+    "rejected preferred to 100%",
+  ]
+}
+
+test "a criterion is in favor at the margin, and against at the preference gap" {
+  expect graded([122, 10, 100]).comparisons[0].item == Vote {
+    agreement: Share.percent(100),
+    in_favor: ["cost", "quality", "safety"],
+    partly_in_favor: [],
+    against: [],
+    vetoes: [],
+  }
+
+  grade = graded([130, 10, 100])
+  expect grade.cautious.name == "rejected"
+  expect grade.comparisons[0].item == Vote {
+    agreement: Share.percent(60),
+    in_favor: ["quality", "safety"],
+    partly_in_favor: [],
+    against: ["cost"],
+    vetoes: [],
+  }
+}
+
+test "criteria partly agree in the item's vote and in the profile's" {
+  grade = graded([106, 7, 90])
+  expect categories(grade) == "preferred preferred"
+  expect grade.comparisons[1].item == Vote {
+    agreement: Share(41, 60),
+    in_favor: ["safety"],
+    partly_in_favor: [partly("cost", 1, 2), partly("quality", 2, 3)],
+    against: [],
+    vetoes: [],
+  }
+
+  expect grade.comparisons[1].profile == Vote {
+    agreement: Share(13, 14),
+    in_favor: ["cost", "quality"],
+    partly_in_favor: [partly("safety", 5, 7)],
+    against: [],
+    vetoes: [],
+  }
+
+  expect bands(grade)
+    == ["preferred preferred to 41/60", "approved approved to 13/14", "approved preferred to 100%"]
+}
+
+test "a preference gap can lower the generous category, since it helps the profile too" {
+  scheme = suppliers(Share(2, 3))
+  grade = scheme.grade([117, 4, 60])
+  approved = grade.comparisons[0]
+  expect approved.item.agreement == Share.percent(40)
+  expect approved.profile.partly_in_favor == [partly("cost", 7, 8)]
+  expect approved.profile.agreement == Share.percent(95)
+  expect approved.outcome(scheme.level) == :fell_short
+  expect categories(grade) == "rejected rejected"
+
+  criteria = scheme.criteria.map(criterion => Criterion { ..criterion, preference_gap: none })
+  without_gaps = Scheme(criteria, "rejected", scheme.boundaries, scheme.level)
+  expect categories(without_gaps.grade([117, 4, 60])) == "rejected approved"
+}
+
+test "a veto is still all or nothing" {
+  scheme = suppliers(Share.percent(60))
+  vote = Vote {
+    agreement: Share.percent(65),
+    in_favor: ["quality"],
+    partly_in_favor: [partly("cost", 3, 4)],
+    against: ["safety"],
+    vetoes: [],
+  }
+
+  vetoed = scheme.grade([124, 10, 40])
+  expect vetoed.comparisons[0].item == Vote { ..vote, vetoes: ["safety"] }
+  expect categories(vetoed) == "rejected rejected"
+
+  spared = scheme.grade([124, 10, 40.000001])
+  expect spared.comparisons[0].item == vote
+  expect categories(spared) == "approved approved"
+}
+
+test "thirds add up to an exact tie with the level" {
+  criteria = ["a", "b", "c"].map(name => Criterion { name, weight: 1, preference_gap: 3 })
+  scheme = with_one_profile(criteria, [10, 10, 10], Share(2, 3))
+
+  tied = scheme.grade([10, 9, 8])
+  expect tied.comparisons[0].item.agreement == Share(2, 3)
+  expect tied.cautious.name == "approved"
+
+  short = scheme.grade([10, 9, 7.999999])
+  expect short.comparisons[0].item.agreement == Share(5_999_999, 9_000_000)
+  expect short.cautious.name == "rejected"
+}
+
+test "a preference gap may equal the margin or the veto gap, but not pass either" {
+  level = Share(2, 3)
+  expect suppliers(level, safety_gap: 2.999999) fails :preference_below_margin("safety")
+  expect suppliers(level, safety_gap: 30.000001) fails :preference_above_veto("safety")
+  expect suppliers(level, safety_gap: 30).criteria[2].preference_gap == 30
+
+  sharp = suppliers(level, safety_gap: 3)
+  expect sharp.grade([120, 6, 67]).comparisons[0].item.in_favor == ["cost", "quality", "safety"]
+  expect sharp.grade([120, 6, 66.999999]).comparisons[0].item.against == ["safety"]
+}
+
+test "ten unrelated gaps give an exact agreement, which can be the level" {
+  gaps: List<Amount> = [8, 1.5, 3, 7, 0.35, 250, 12, 4.5, 11, 1300]
+  criteria = gaps.map(gap => Criterion { name: "{gap}", weight: 10, preference_gap: gap })
+  profile = List.filled(10, Amount(0))
+  scores = List.filled(10, Amount.units(-1))
+
+  grade = with_one_profile(criteria, profile, Share.percent(100)).grade(scores)
+  agreement = grade.comparisons[0].item.agreement
+  expect agreement == Share(12_869_994_174_737, 12_870_000_000_000)
+  expect grade.cautious.name == "rejected"
+  expect with_one_profile(criteria, profile, agreement).grade(scores).cautious.name == "approved"
+}
+
+test "a criterion that weighs 0 can be partly in favor" {
+  criteria: List<Criterion> = [
+    Criterion { name: "quality", weight: 1 },
+    Criterion { name: "looks", weight: 0, preference_gap: 4 },
+  ]
+
+  vote = with_one_profile(criteria, [5, 5], Share(1, 2)).grade([4, 4]).comparisons[0].item
+  expect vote.partly_in_favor == [partly("looks", 3, 4)] and vote.against == ["quality"]
+  expect vote.agreement == Share.percent(0)
+}
+
+test "the largest weight with the widest gap is still graded exactly" {
+  most = Int.max_value()
+  size = Criterion { name: "size", weight: Amount.units(most), preference_gap: Amount.units(most) }
+  scheme = with_one_profile([size], [0], Share.percent(100))
+  (score, part) = each((0, most), (-1, most - 1), (1 - most, 1), (-most, 0), (Int.min_value(), 0))
+  expect scheme.grade([Amount.units(score)]).comparisons[0].item.agreement == Share(part, most)
+}
