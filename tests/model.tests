@@ -1,7 +1,7 @@
 // Compares the package with a plain version of the textbook's two procedures, on generated schemes.
 // The numbers are small, so that ties with a margin, a gap or the level are common.
 
-import outranking { Amount, Boundary, Criterion, Grade, Scheme, Share }
+import outranking { Amount, Boundary, Criterion, Grade, PartialSupport, Scheme, Share }
 
 type Small = Int where 0 <= it <= 3
 type Merit = Int where 0 <= it <= 10
@@ -13,6 +13,7 @@ data Row {
   weight: Small,
   is_cost: Bool,
   margin: Small,
+  span: Small?,
   veto: Small?,
   rises: [Small; 3],
   merit: Merit,
@@ -25,6 +26,12 @@ fn Case.rows(self) -> List<Row> { [Row { ..@first, weight: max(@first.weight, 1)
 fn Row.needs(self, boundary: Int) -> Int { @rises[..boundary + 1].sum(rise => Int(rise)) }
 fn Row.gap(self) -> Int? { @veto.map(extra => @margin + 1 + extra) }
 
+// A span stops at the veto gap, since a scheme with a wider one is refused.
+fn Row.preference_gap(self) -> Int {
+  wanted = @margin + (@span else 0)
+  min(wanted, @gap() else wanted)
+}
+
 fn Row.score(self, merit: Int) -> Amount {
   Amount(if @is_cost { -merit } else { merit })
 }
@@ -35,10 +42,17 @@ fn lead(row: Row, boundary: Int) -> Int { row.merit - row.needs(boundary) }
 fn agrees(row: Row, advantage: Int) -> Bool { advantage + row.margin >= 0 }
 fn vetoes(row: Row, advantage: Int) -> Bool { row.gap() is some(gap) and advantage + gap <= 0 }
 
+// How much of its weight a row gives. Spans are at most 3, so that's a whole number of sixths.
+fn sixths(row: Row, advantage: Int) -> Int {
+  if agrees(row, advantage) { return 6 }
+  if advantage + row.preference_gap() <= 0 { return 0 }
+  6 * (row.preference_gap() + advantage) / (row.preference_gap() - row.margin)
+}
+
 // `side` is 1 to ask whether the item outranks the profile, and -1 for the reverse.
 fn outranks(rows: [Row], boundary: Int, side: Int, part: Int, whole: Int) -> Bool {
-  agreeing = rows.filter(row => agrees(row, side * lead(row, boundary)))
-  agreeing.sum(row => row.weight) * whole >= rows.sum(row => row.weight) * part
+  given = rows.sum(row => row.weight * sixths(row, side * lead(row, boundary)))
+  given * whole >= 6 * rows.sum(row => row.weight) * part
     and not rows.any(row => vetoes(row, side * lead(row, boundary)))
 }
 
@@ -66,6 +80,7 @@ fn Case.scheme(self, level: Share) -> Scheme {
     weight: Amount(rows[at].weight),
     better: if rows[at].is_cost { :lower } else { :higher },
     margin: Amount(rows[at].margin),
+    preference_gap: rows[at].span.map(_ => Amount(rows[at].preference_gap())),
     veto_gap: rows[at].gap().map(gap => Amount(gap)),
   })
 
@@ -101,18 +116,28 @@ test "the votes match the model" (case: Case) {
   for at, comparison in comparisons {
     for (vote, side) in [(comparison.item, 1), (comparison.profile, -1)] {
       expect vote.in_favor == names_where(rows, row => agrees(row, side * lead(row, at)))
-      expect vote.against == names_where(rows, row => not agrees(row, side * lead(row, at)))
+      expect vote.against == names_where(rows, row => sixths(row, side * lead(row, at)) == 0)
       expect vote.vetoes == names_where(rows, row => vetoes(row, side * lead(row, at)))
 
-      weight = rows.filter(row => agrees(row, side * lead(row, at))).sum(row => row.weight)
-      expect vote.agreement == Share(weight, rows.sum(row => row.weight))
+      var partials = List<PartialSupport>()
+      for index, row in rows {
+        part = sixths(row, side * lead(row, at))
+        if 0 < part < 6 {
+          partials.push(PartialSupport { name: "{index}", fraction: Share(part, 6) })
+        }
+      }
+
+      expect vote.partly_in_favor == partials
+
+      given = rows.sum(row => row.weight * sixths(row, side * lead(row, at)))
+      expect vote.agreement == Share(given, 6 * rows.sum(row => row.weight))
     }
   }
 }
 
 test "the bands match the model at each possible agreement, and between them" (case: Case) {
   bands = case.grade(Share(1, 2)).bands
-  whole = 2 * case.rows().sum(row => row.weight)
+  whole = 12 * case.rows().sum(row => row.weight)
   for part in 1..=whole {
     level = Share(part, whole)
     found = bands
@@ -138,6 +163,15 @@ test "improving one score never lowers a category" (case: Case, level: Twelfths,
     expect after.cautious.rank >= before.cautious.rank
     expect after.generous.rank >= before.generous.rank
   }
+}
+
+test "widening a preference gap never lowers the cautious category" (
+  case: Case,
+  level: Twelfths,
+  span: Small,
+) {
+  wider = Case { ..case, first: Row { ..case.first, span: max(case.first.span else 0, span) } }
+  expect wider.grade(Share(level, 12)).cautious.rank >= case.grade(Share(level, 12)).cautious.rank
 }
 
 test "grading other items first changes nothing" (
