@@ -1,4 +1,4 @@
-// Why `find_bands` is right, and why it ends. Nothing here is built.
+// Why `find_bands` is right. Nothing here is built.
 
 part of grade
 
@@ -39,34 +39,89 @@ spec fn Band.is_right(self, comparisons: [Comparison], categories: [Category]) -
   }
 }
 
-spec fn has_no_agreement_between(comparisons: [Comparison], low: Share, high: Share) -> Bool {
-  every each in comparisons {
-    (low.reaches(each.item.agreement) or each.item.agreement.reaches(high))
-      and (low.reaches(each.profile.agreement) or each.profile.agreement.reaches(high))
+// A band is right throughout if the votes that have failed did so at or below its lower end, and
+// the weakest of the others still pass at its upper end.
+proof fn band_is_right(
+  band: Band,
+  comparisons: [Comparison],
+  categories: [Category],
+  open: Int,
+  cleared: Int,
+  unopposed: Int,
+) {
+  require comparison.are_in_order(comparisons), is_first_veto(comparisons, open)
+  require 0 <= cleared <= open, 0 <= unopposed <= open
+  require every at in cleared..open { band.above.reaches(comparisons[at].item.agreement) }
+  require every at in 0..unopposed { band.above.reaches(comparisons[at].profile.highest_level()) }
+  require if cleared > 0 { comparisons[cleared - 1].item.agreement.reaches(band.up_to) }
+  require if unopposed < open {
+    comparisons[unopposed].profile.highest_level().reaches(band.up_to)
   }
-}
 
-// A band with no agreement inside it is right throughout, if it's right at its upper end.
-proof fn steady_between_agreements(band: Band, comparisons: [Comparison], categories: [Category]) {
-  require has_no_agreement_between(comparisons, band.above, band.up_to)
-  require band.is_right_at(band.up_to, comparisons, categories)
+  require categories.get(cleared) == band.cautious
+  require categories.get(max(cleared, unopposed)) == band.generous
   claim band.is_right(comparisons, categories)
 
   prove every level: Share {
     if band.has(level) { band.is_right_at(level, comparisons, categories) }
   } by {
     if band.has(level) {
-      prove every each in comparisons { each.outcome(level) == each.outcome(band.up_to) } by {
-        same_side(band, level, each.item.agreement)
-        same_side(band, level, each.profile.agreement)
+      prove every at in 0..open { comparisons[at].item.passes(level) == (at < cleared) } by {
+        agreement = comparisons[at].item.agreement
+        if at < cleared {
+          reaching_is_transitive(agreement, comparisons[cleared - 1].item.agreement, band.up_to)
+        }
+
+        same_side(band, level, agreement)
       }
+
+      prove every at in 0..open { comparisons[at].profile.passes(level) == (at >= unopposed) } by {
+        limit = comparisons[at].profile.highest_level()
+        if at >= unopposed {
+          reaching_is_transitive(limit, comparisons[unopposed].profile.highest_level(), band.up_to)
+        }
+
+        same_side(band, level, limit)
+      }
+
+      ranks_from_counts(comparisons, level, open, cleared, unopposed)
     }
   }
 }
 
+spec fn is_first_veto(comparisons: [Comparison], open: Int) -> Bool {
+  0 <= open <= comparisons.size
+    and (every at in 0..open { comparisons[at].item.vetoes.size == 0 })
+    and if open < comparisons.size { comparisons[open].item.vetoes.size > 0 }
+}
+
 proof fn same_side(band: Band, level: Share, agreement: Share) {
-  require band.has(level), band.above.reaches(agreement) or agreement.reaches(band.up_to)
-  claim agreement.reaches(level) == agreement.reaches(band.up_to)
+  require band.has(level)
+  claim if band.above.reaches(agreement) { not agreement.reaches(level) }
+  claim if agreement.reaches(band.up_to) { agreement.reaches(level) }
+}
+
+// At a level where the item's votes pass at just the first `cleared` boundaries, and the profiles'
+// fail at just the first `unopposed`, those two counts give both ranks.
+proof fn ranks_from_counts(
+  comparisons: [Comparison],
+  level: Share,
+  open: Int,
+  cleared: Int,
+  unopposed: Int,
+) {
+  require is_first_veto(comparisons, open), 0 <= cleared <= open, 0 <= unopposed <= open
+  require every at in 0..open {
+    comparisons[at].item.passes(level) == (at < cleared)
+      and comparisons[at].profile.passes(level) == (at >= unopposed)
+  }
+
+  claim comparison.cautious_rank(comparisons, level) == cleared
+  claim comparison.generous_rank(comparisons, level) == max(cleared, unopposed)
+}
+
+proof fn reaching_is_transitive(high: Share, middle: Share, low: Share) {
+  claim if high.reaches(middle) and middle.reaches(low) { high.reaches(low) }
 }
 
 // Neighbors that have the same categories can be merged.
@@ -77,33 +132,5 @@ proof fn joining(lower: Band, upper: Band, comparisons: [Comparison], categories
   claim not lower.above.reaches(upper.up_to)
   claim if lower.cautious == upper.cautious and lower.generous == upper.generous {
     Band { ..lower, up_to: upper.up_to }.is_right(comparisons, categories)
-  }
-}
-
-spec fn is_an_agreement(comparisons: [Comparison], level: Share) -> Bool {
-  any each in comparisons {
-    each.item.agreement == level or each.profile.agreement == level
-  }
-}
-
-// Counts the agreements that are above a level, and 1 itself.
-spec fn steps_left(comparisons: [Comparison], level: Share) -> Int {
-  claim result >= 0
-
-  last = comparisons.last() else return Int(not level.reaches(share.one))
-  steps_left(comparisons[..comparisons.size - 1], level)
-    + Int(not level.reaches(last.item.agreement))
-    + Int(not level.reaches(last.profile.agreement))
-}
-
-proof fn fewer_steps_left(comparisons: [Comparison], low: Share, high: Share) {
-  require not low.reaches(high)
-  claim steps_left(comparisons, high) <= steps_left(comparisons, low)
-  claim if high == share.one or is_an_agreement(comparisons, high) {
-    steps_left(comparisons, high) < steps_left(comparisons, low)
-  }
-
-  if comparisons.size > 0 {
-    fewer_steps_left(comparisons[..comparisons.size - 1], low, high)
   }
 }

@@ -1,5 +1,6 @@
 // How an item stands against one boundary, and the categories that follow from all of them.
 
+import ./rules
 import ./share { Share }
 import ./vote { Vote }
 
@@ -32,4 +33,21 @@ pub fn cautious_rank(comparisons: [Comparison], level: Share) -> Size {
 pub fn generous_rank(comparisons: [Comparison], level: Share) -> Size {
   comparisons.find_where(comparison => comparison.outcome(level) is :fell_short | :vetoed)
     else comparisons.size
+}
+
+// From each boundary to any higher one, the item's vote can only weaken, and the profile's can only
+// strengthen.
+pub spec fn are_in_order(comparisons: [Comparison]) -> Bool {
+  every upper in 0..comparisons.size {
+    every lower in 0..upper { is_below(comparisons[lower], comparisons[upper]) }
+  }
+}
+
+pub spec fn is_below(lower: Comparison, upper: Comparison) -> Bool {
+  is_no_weaker(lower.item, upper.item) and is_no_weaker(upper.profile, lower.profile)
+}
+
+pub spec fn is_no_weaker(vote: Vote, other: Vote) -> Bool {
+  not rules.is_below(vote.agreement, other.agreement)
+    and if vote.vetoes.size > 0 { other.vetoes.size > 0 }
 }

@@ -40,6 +40,7 @@ pub fn from_comparisons(
   level: Share,
 ) -> Grade {
   require categories.size == comparisons.size + 1
+  proved require comparison.are_in_order(comparisons)
 
   Grade {
     cautious: categories[comparison.cautious_rank(comparisons, level)],
@@ -49,16 +50,29 @@ pub fn from_comparisons(
   }
 }
 
-// A vote only changes its result where the level passes its agreement, so it's enough to grade the
-// item at each agreement, and at 1.
+// Raises the level from 0 to 1, ending a band wherever a vote is about to fail. The item's votes
+// fail from the highest boundary down, and the profiles' from the lowest up, so one pass finds them
+// all. That matters, since there can be as many bands as votes.
 fn find_bands(comparisons: [Comparison], categories: [Category]) -> List<Band> {
   require categories.size == comparisons.size + 1
+  proved require comparison.are_in_order(comparisons)
   claim are_chained(result) and result.last() is some(last) and last.up_to.reaches(share.one)
   claim every band in result { band.is_right(comparisons, categories) }
 
+  // No level gets the item past a veto, so only the boundaries below the first one count.
+  open = comparisons.find_where(each => not each.item.vetoes.is_empty()) else comparisons.size
+
+  // The item's vote still passes at the first `cleared` boundaries, and the profile's has already
+  // failed at the first `unopposed`.
+  var cleared = open, unopposed = 0
   var bands = List<Band>(), above = share.zero
-  while not above.reaches(share.one) {
-    decreases steps_left(comparisons, above)
+  loop {
+    decreases cleared + open - unopposed
+
+    // The votes that have been left behind fail at every level from here on.
+    invariant 0 <= cleared <= open and 0 <= unopposed <= open
+    invariant every at in cleared..open { above.reaches(comparisons[at].item.agreement) }
+    invariant every at in 0..unopposed { above.reaches(comparisons[at].profile.highest_level()) }
 
     // The bands so far cover the levels up to `above`, with no gaps.
     invariant are_chained(bands)
@@ -67,44 +81,37 @@ fn find_bands(comparisons: [Comparison], categories: [Category]) -> List<Band> {
     // Each band is right at every level that it has, including one that has just been widened.
     invariant every band in bands { band.is_right(comparisons, categories) }
 
-    up_to = next_agreement(comparisons, above)
-    cautious = categories[comparison.cautious_rank(comparisons, up_to)]
-    generous = categories[comparison.generous_rank(comparisons, up_to)]
-    spec band = Band { above, up_to, cautious, generous }
-    proof steady_between_agreements(band, comparisons, categories)
-    proof if bands.last() is some(last) { joining(last, band, comparisons, categories) }
-
-    if edit bands.last() is some(last) and last.cautious == cautious and last.generous == generous {
-      last.up_to = up_to
+    item_limit = if cleared > 0 { comparisons[cleared - 1].item.agreement } else { share.one }
+    profile_limit = if unopposed < open {
+      comparisons[unopposed].profile.highest_level()
     } else {
-      bands.push(Band { above, up_to, cautious, generous })
+      share.one
     }
 
-    proof fewer_steps_left(comparisons, above, up_to)
-    above = up_to
-  }
+    item_fails_first = profile_limit.reaches(item_limit)
+    up_to = if item_fails_first { item_limit } else { profile_limit }
 
-  bands
+    if not above.reaches(up_to) {
+      generous = categories[max(cleared, unopposed)]
+      band = Band { above, up_to, cautious: categories[cleared], generous }
+      proof band_is_right(band, comparisons, categories, open, cleared, unopposed)
+      proof if bands.last() is some(last) { joining(last, band, comparisons, categories) }
+      add_band(edit bands, band)
+      above = up_to
+    }
+
+    if up_to.reaches(share.one) { return bands }
+    if item_fails_first { cleared -= 1 } else { unopposed += 1 }
+  }
 }
 
-// Returns the smallest agreement of any vote that's more than `above`, or 1 if there's none.
-fn next_agreement(comparisons: [Comparison], above: Share) -> Share {
-  claim above.reaches(share.one) or not above.reaches(result)
-  claim has_no_agreement_between(comparisons, above, result)
-  claim result == share.one or is_an_agreement(comparisons, result)
-
-  var next = share.one
-  for each in comparisons {
-    invariant next == share.one or is_an_agreement(comparisons, next)
-
-    spec before = next
-    for agreement in [each.item.agreement, each.profile.agreement] {
-      if not above.reaches(agreement) and next.reaches(agreement) { next = agreement }
-    }
-
-    // The range only narrows, so the agreements that were outside it stay outside.
-    prove before.reaches(next)
+// Adds the next band, or widens the last one if it has the same categories.
+fn add_band(edit bands: List<Band>, take band: Band) {
+  if edit bands.last() is some(last)
+      and last.cautious == band.cautious
+      and last.generous == band.generous {
+    last.up_to = band.up_to
+  } else {
+    bands.push(band)
   }
-
-  next
 }

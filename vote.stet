@@ -31,6 +31,11 @@ pub fn Vote.passes(self, level: Share) -> Bool {
   @vetoes.is_empty() and @agreement.reaches(level)
 }
 
+// Returns the highest level at which this vote passes, or 0 if it's vetoed.
+internal fn Vote.highest_level(self) -> Share {
+  if @vetoes.is_empty() { @agreement } else { share.zero }
+}
+
 // Votes on "`scores` is at least as good as `reference`".
 pub fn hold(criteria: [Criterion], points: [Int], scores: [Amount], reference: [Amount]) -> Vote {
   require scores.size == criteria.size, reference.size == criteria.size

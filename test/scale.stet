@@ -26,10 +26,23 @@ fn check(criterion_count: Size, boundary_count: Size, expected: (Size, Size)) {
   if ranks != expected { panic("expected the ranks {expected}, but found {ranks}") }
 }
 
+// Every profile is within one preference gap of the item, half of them above it. So each of those
+// has its own agreement, and its own band.
+fn count_ramp_bands(boundary_count: Size) -> Size {
+  ramp = Criterion { name: "ramp", weight: 1, preference_gap: Amount(boundary_count) }
+  boundaries =
+    List.filled_by(boundary_count, at => Boundary { category: "{at}", profile: [Amount(at + 1)] })
+
+  Scheme([ramp], "lowest", boundaries, Share(3, 4)).grade([Amount(boundary_count / 2)]).bands.size
+}
+
 // The item clears the boundaries that three quarters of its scores reach. It falls short of the
 // first one that three quarters of its scores don't exceed.
 fn main() {
   check(4, 200_000, (50_000, 99_999))
   check(200_000, 8, (2, 4))
   check(1000, 1000, (250, 748))
+
+  bands = tasks.isolated(limits: limits, () => count_ramp_bands(200_000))
+  if bands != 100_001 { panic("expected 100001 bands, but found {bands}") }
 }
