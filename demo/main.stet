@@ -14,8 +14,8 @@ const suppliers: List<Supplier> = [
 
 fn committee_scheme() -> Scheme {
   criteria: List<Criterion> = [
-    Criterion { name: "cost", weight: 35, better: :lower, margin: 2 },
-    Criterion { name: "quality", weight: 25, margin: 0.5, veto_gap: 4 },
+    Criterion { name: "cost", weight: 35, better: :lower, margin: 2, preference_gap: 8 },
+    Criterion { name: "quality", weight: 25, margin: 0.5, preference_gap: 1.25, veto_gap: 4 },
     Criterion { name: "delivery", weight: 20, better: :lower, margin: 1 },
     Criterion { name: "safety", weight: 20, margin: 3, veto_gap: 30 },
   ]
@@ -37,8 +37,13 @@ fn explain(comparison: Comparison, level: Share) -> Text {
     :vetoed => "vetoed by {vote.vetoes.join(" and ")}"
   }
 
-  against = if vote.against.is_empty() { "" } else { " (against: {vote.against.join(", ")})" }
-  "{comparison.category}: {verdict}, with {vote.agreement} in favor{against}"
+  partly = vote.partly_in_favor.map(partial => "{partial.fraction} of {partial.name}")
+  sides = side("partly", partly) + side("against", vote.against)
+  "{comparison.category}: {verdict}, with {vote.agreement} in favor{sides}"
+}
+
+fn side(label: Str, members: [Text]) -> Text {
+  if members.is_empty() { "" } else { " ({label}: {members.join(", ")})" }
 }
 
 fn main() {

@@ -11,9 +11,9 @@ test "the demo explains each supplier's grade" {
       at levels above 0% and up to 100%: preferred / preferred
     Birch: cautiously approved, generously preferred
       approved: cleared, with 100% in favor
-      preferred: undecided, with 55% in favor (against: quality, delivery)
-      at levels above 0% and up to 55%: preferred / preferred
-      at levels above 55% and up to 65%: approved / approved
+      preferred: undecided, with 19/30 in favor (partly: 1/3 of quality) (against: delivery)
+      at levels above 0% and up to 19/30: preferred / preferred
+      at levels above 19/30 and up to 65%: approved / approved
       at levels above 65% and up to 100%: approved / preferred
     Cedar: cautiously rejected, generously rejected
       approved: vetoed by safety, with 80% in favor (against: safety)
