@@ -1,7 +1,10 @@
 // Votes are counted in points: the weights, rescaled so that every part of its weight that a
 // criterion can give is a whole number. That keeps each agreement exact.
 
+part point_proofs
+
 import ./criterion { Criterion }
+import ./divisors
 import ./rules
 
 // Returns each criterion's weight in points, or none if their total wouldn't fit in a Share.
@@ -14,29 +17,51 @@ pub fn allot(criteria: [Criterion]) -> List<Int>? {
   multiple = try common_span(criteria)
   total_weight = criteria.sum(criterion => criterion.weight.units)
   if (total_weight / unit).checked_mul(multiple) is none { return none }
-  criteria.map(criterion => criterion.weight.units / unit * multiple)
+
+  prove every each in criteria { 0 <= each.weight.units / unit * multiple <= rules.max_whole } by {
+    rescaling(each.weight.units, total_weight, unit, multiple)
+  }
+
+  points = criteria.map(criterion => criterion.weight.units / unit * multiple)
+  proof points_are_exact(points, criteria, unit, multiple)
+  points
 }
 
 // Returns the greatest common divisor of the weights.
 fn weight_unit(criteria: [Criterion]) -> Int {
   proved require rules.are_sound(criteria)
-  claim result == rules.weight_unit(criteria)
+  claim result == rules.weight_unit(criteria) and divides_the_weights(result, criteria)
 
   var unit = 0
-  for criterion in criteria { unit = unit.gcd(criterion.weight.units) }
+  for at, criterion in criteria {
+    invariant unit == rules.weight_unit(criteria[..at]) and unit >= 0
+
+    proof divisors.gcds_agree(unit, criterion.weight.units)
+    unit = unit.gcd(criterion.weight.units)
+  }
+
+  proof unit_divides_weights(criteria)
+  proof unit_divides_total(criteria, unit)
   unit
 }
 
 // Returns the least common multiple of the spans that aren't 0, or none if it doesn't fit.
 fn common_span(criteria: [Criterion]) -> Int? {
   proved require rules.are_sound(criteria)
+  claim (result is none) == (rules.common_span(criteria) > rules.max_whole)
+  claim if result is some(found) { found == rules.common_span(criteria) }
 
   var multiple = 1
-  for criterion in criteria {
+  for at, criterion in criteria {
+    invariant multiple == rules.common_span(criteria[..at]) and multiple > 0
+
     span = criterion.span()
-    if span > 0 {
-      multiple = try multiple.checked_mul(span / multiple.gcd(span))
-    }
+    if span == 0 { continue }
+
+    proof divisors.gcds_agree(multiple, span)
+    proof divisors.lcm_is_a_multiple(multiple, span)
+    proof common_span_only_grows(criteria, at + 1)
+    multiple = try multiple.checked_mul(span / multiple.gcd(span))
   }
 
   multiple

@@ -133,14 +133,23 @@ pub spec fn weight_unit(criteria: [Criterion]) -> Int {
 
 // The least common multiple of the spans that aren't 0.
 pub spec fn common_span(criteria: [Criterion]) -> Int {
+  claim result > 0
+
   last = criteria.last() else return 1
   before = common_span(criteria[..criteria.size - 1])
-  if span(last) > 0 { before * span(last) / gcd(before, span(last)) } else { before }
+  if span(last) > 0 { lcm(before, span(last)) } else { before }
+}
+
+pub spec fn lcm(a: Int, b: Int) -> Int {
+  claim if a > 0 and b > 0 { result > 0 }
+
+  if a > 0 and b > 0 { a * b / gcd(a, b) } else { 0 }
 }
 
 // Euclid's algorithm, for numbers that aren't negative.
 pub spec fn gcd(a: Int, b: Int) -> Int {
   claim if a > 0 or b > 0 { result > 0 }
+  claim if a >= 0 and b >= 0 { result <= max(a, b) }
   decreases max(b, 0)
 
   if b <= 0 { a } else { gcd(b, a % b) }

@@ -3,6 +3,7 @@
 
 part share_proofs
 
+import ./divisors
 import ./rules
 
 // A fraction from 0 to 1. It's kept in lowest terms, so `==` compares by value.

@@ -27,11 +27,6 @@ proof fn product_divides(number: Int, first: Int, second: Int) {
   claim number % (first * second) == 0
 }
 
-proof fn multiple_divides(factor: Int, times: Int) {
-  require factor > 0, times >= 0
-  claim factor * times % factor == 0
-}
-
 // Equal fractions are both scaled up from one base. In lowest terms, each has to be that base.
 pub proof fn lowest_terms_are_unique(a: Share, b: Share) {
   require a.part * b.whole == b.part * a.whole
@@ -51,7 +46,7 @@ proof fn whole_percentages(share: Share, percent: Int) {
   if percent * share.whole == share.part * 100 {
     base = common_base(share.part, share.whole, percent, 100)
     scale_is_one(share, base.a_scale, base.part, base.whole)
-    multiple_divides(share.whole, base.b_scale)
+    divisors.multiple_divides(share.whole, base.b_scale)
   }
 }
 
