@@ -1,8 +1,10 @@
 // The criteria's vote on whether one list of scores is at least as good as another.
 
+part vote_proofs
+
 import ./criterion { Amount, Criterion }
 import ./points { are_exact }
-import ./rules
+import ./rules { Fraction }
 import ./share { Share }
 
 // Each criterion is named in just one of `in_favor`, `partly_in_favor` and `against`, in the order
@@ -57,13 +59,16 @@ pub fn hold(criteria: [Criterion], points: [Int], scores: [Amount], reference: [
   var partly_in_favor = List<PartialSupport>()
   var given = 0, total = 0
   for at, criterion in criteria {
-    invariant total == points[..at].sum()
+    invariant total == points[..at].sum() and 0 <= given <= total
+    invariant is_the_tally(given, criteria, points, scores, reference, at)
+    invariant are_the_partial_supports(partly_in_favor, criteria, scores, reference, at)
     invariant in_favor
       == rules.names(criteria, at, i => rules.agrees(criteria, scores, reference, i))
     invariant against
       == rules.names(criteria, at, i => rules.objects(criteria, scores, reference, i))
     invariant vetoes == rules.names(criteria, at, i => rules.vetoes(criteria, scores, reference, i))
 
+    spec before = given
     total += points[at]
     match criterion.stance(scores[at], reference[at]) {
       :agrees => {
@@ -74,6 +79,7 @@ pub fn hold(criteria: [Criterion], points: [Int], scores: [Amount], reference: [
         partly_in_favor.push(PartialSupport { name: criterion.name, fraction })
 
         // This leaves no remainder, since the points are a multiple of the span.
+        proof no_remainder(points[at], fraction, rules.support(criteria, scores, reference, at))
         given += Int(i128(points[at]) * fraction.part / fraction.whole)
       }
       :objects => against.push(criterion.name)
@@ -82,9 +88,14 @@ pub fn hold(criteria: [Criterion], points: [Int], scores: [Amount], reference: [
         vetoes.push(criterion.name)
       }
     }
+
+    proof tallying_one_more(before, given, criteria, points, scores, reference, at)
   }
 
-  Vote { agreement: share.reduced(given, total), in_favor, partly_in_favor, against, vetoes }
+  agreement = share.reduced(given, total)
+  spec weight = rules.given_weight(criteria, scores, reference, criteria.size)
+  proof reducing_keeps_worth(agreement, given, weight, total, rules.total_weight(criteria))
+  Vote { agreement, in_favor, partly_in_favor, against, vetoes }
 }
 
 // Whether this is the vote that the rules give on "`a` is at least as good as `b`".
