@@ -1,6 +1,5 @@
 // How an item stands against one boundary, and the categories that follow from all of them.
 
-import ./rules
 import ./share { Share }
 import ./vote { Vote }
 
@@ -44,10 +43,5 @@ pub spec fn are_in_order(comparisons: [Comparison]) -> Bool {
 }
 
 pub spec fn is_below(lower: Comparison, upper: Comparison) -> Bool {
-  is_no_weaker(lower.item, upper.item) and is_no_weaker(upper.profile, lower.profile)
-}
-
-pub spec fn is_no_weaker(vote: Vote, other: Vote) -> Bool {
-  not rules.is_below(vote.agreement, other.agreement)
-    and if vote.vetoes.size > 0 { other.vetoes.size > 0 }
+  lower.item.is_no_weaker(upper.item) and upper.profile.is_no_weaker(lower.profile)
 }

@@ -15,7 +15,8 @@ pub fn allot(criteria: [Criterion]) -> List<Int>? {
 
   unit = weight_unit(criteria)
   multiple = try common_span(criteria)
-  total_weight = criteria.sum(criterion => criterion.weight.units)
+  var total_weight = 0
+  for criterion in criteria { total_weight += criterion.weight.units }
   if (total_weight / unit).checked_mul(multiple) is none { return none }
 
   prove every each in criteria { 0 <= each.weight.units / unit * multiple <= rules.max_whole } by {

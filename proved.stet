@@ -4,6 +4,7 @@
 import ./comparison { Comparison }
 import ./criterion { Amount, Criterion }
 import ./grade
+import ./ordering
 import ./rules
 import ./scheme { Scheme }
 import ./share { Share }
@@ -30,8 +31,9 @@ pub proof fn improving_never_lowers(scheme: Scheme, before: [Amount], after: [Am
         rules.stops(scheme, before, scheme.level, at)
       })
   } by {
-    wider_lead(scheme.criteria, before, boundary.profile, after, boundary.profile, scheme.level)
-    wider_lead(scheme.criteria, boundary.profile, after, boundary.profile, before, scheme.level)
+    criteria = scheme.criteria
+    ordering.wider_lead(criteria, before, boundary.profile, criteria, after, boundary.profile)
+    ordering.wider_lead(criteria, boundary.profile, after, criteria, boundary.profile, before)
   }
 }
 
@@ -120,32 +122,15 @@ proof fn clearing_reaches_down(scheme: Scheme, scores: [Amount], boundary: Size)
   }
 
   if boundary > 0 {
-    wider_lead(
+    ordering.wider_lead(
       scheme.criteria,
       scores,
       scheme.boundaries[boundary].profile,
+      scheme.criteria,
       scores,
       scheme.boundaries[boundary - 1].profile,
-      scheme.level,
     )
     clearing_reaches_down(scheme, scores, boundary - 1)
-  }
-}
-
-// Raising one side of a vote, and lowering the other, can only help it pass.
-proof fn wider_lead(
-  criteria: [Criterion],
-  a: [Amount],
-  b: [Amount],
-  higher_a: [Amount],
-  lower_b: [Amount],
-  level: Share,
-) {
-  require rules.are_sound(criteria)
-  require rules.dominates(criteria, higher_a, a), rules.dominates(criteria, b, lower_b)
-  claim if rules.is_vetoed(criteria, higher_a, lower_b) { rules.is_vetoed(criteria, a, b) }
-  claim if rules.outranks(criteria, a, b, level) {
-    rules.outranks(criteria, higher_a, lower_b, level)
   }
 }
 

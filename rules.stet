@@ -62,6 +62,10 @@ pub spec fn total_weight(criteria: [Criterion]) -> Int {
 // Unlike a Share's, these numbers have no limit, and needn't be in lowest terms.
 pub spec data Fraction { part: Int, whole: Int }
 
+pub spec fn Fraction.is_at_most(self, other: Fraction) -> Bool {
+  @part * other.whole <= other.part * @whole
+}
+
 // How much of its own weight the criterion at this position gives.
 pub spec fn support(criteria: [Criterion], a: [Amount], b: [Amount], at: Int) -> Fraction {
   claim 0 <= result.part <= result.whole and result.whole > 0
@@ -160,6 +164,14 @@ pub spec fn dominates(criteria: [Criterion], a: [Amount], b: [Amount]) -> Bool {
   a.size == criteria.size
     and b.size == criteria.size
     and every at in 0..criteria.size { worse_by(criteria[at], a[at], b[at]) <= 0 }
+}
+
+// Whether two lists of criteria are the same, but for preference gaps that were added or widened.
+pub spec fn widens(wider: [Criterion], criteria: [Criterion]) -> Bool {
+  wider.size == criteria.size and every at, criterion in criteria {
+    wider[at] == Criterion { ..criterion, preference_gap: wider[at].preference_gap }
+      and preference_gap(wider[at]) >= preference_gap(criterion)
+  }
 }
 
 pub spec fn are_ordered(criteria: [Criterion], boundaries: [Boundary]) -> Bool {

@@ -3,6 +3,7 @@
 import ./comparison { Comparison }
 import ./criterion { Amount, Criterion }
 import ./grade { Category, Grade }
+import ./ordering
 import ./points { allot, are_exact }
 import ./rules
 import ./share { Share }
@@ -170,6 +171,7 @@ pub fn Scheme.grade(self, scores: [Amount]) -> Grade fails WrongScoreCount uses 
     ranks_by_the_rules(self, scores, comparisons, level)
   }
 
+  proof comparisons_are_in_order(self, scores, comparisons)
   grade.from_comparisons(comparisons, @categories, @level)
 }
 
@@ -194,6 +196,9 @@ fn compare(
 
 fn check_criteria(criteria: [Criterion]) fails InvalidScheme {
   claim succeeds == rules.are_sound(criteria)
+
+  // The fault is in the criteria, so it's there even if the rest of the scheme is faultless.
+  claim if fails fault { rules.has_fault(criteria, "", [], share.one, fault) }
 
   for criterion in criteria {
     if criterion.weight < 0 { fail :negative_weight(criterion.name) }
@@ -287,5 +292,25 @@ proof fn ranks_by_the_rules(
   prove every at, each in comparisons {
     (each.outcome(level) == :cleared) == rules.clears(scheme, scores, level, at)
       and (each.outcome(level) is :fell_short | :vetoed) == rules.stops(scheme, scores, level, at)
+  } by {
+    profile = scheme.boundaries[at].profile
+    vote.passes_by_the_rules(each.item, scheme.criteria, scores, profile, level)
+    vote.passes_by_the_rules(each.profile, scheme.criteria, profile, scores, level)
+  }
+}
+
+proof fn comparisons_are_in_order(scheme: Scheme, scores: [Amount], comparisons: List<Comparison>) {
+  require scheme.explains(comparisons, scores), scores.size == scheme.criteria.size
+  claim comparison.are_in_order(comparisons)
+
+  criteria = scheme.criteria
+  prove every upper in 0..comparisons.size {
+    every lower in 0..upper { comparison.is_below(comparisons[lower], comparisons[upper]) }
+  } by {
+    (below, above) = (comparisons[lower], comparisons[upper])
+    (low, high) = (scheme.boundaries[lower].profile, scheme.boundaries[upper].profile)
+    ordering.profiles_rise(criteria, scheme.boundaries, lower, upper)
+    vote.wider_lead_is_no_weaker(criteria, above.item, scores, high, below.item, scores, low)
+    vote.wider_lead_is_no_weaker(criteria, below.profile, low, scores, above.profile, high, scores)
   }
 }

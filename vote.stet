@@ -3,6 +3,7 @@
 part vote_proofs
 
 import ./criterion { Amount, Criterion }
+import ./ordering
 import ./points { are_exact }
 import ./rules { Fraction }
 import ./share { Share }
@@ -128,4 +129,9 @@ spec fn are_the_partial_supports(
   last.name == criteria[at].name
     and last.fraction.part * support.whole == support.part * last.fraction.whole
     and are_the_partial_supports(partials[..partials.size - 1], criteria, a, b, at)
+}
+
+// Whether this vote has at least the other's agreement, and is only vetoed if the other is.
+pub spec fn Vote.is_no_weaker(self, other: Vote) -> Bool {
+  not rules.is_below(@agreement, other.agreement) and if @vetoes.size > 0 { other.vetoes.size > 0 }
 }

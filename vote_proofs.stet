@@ -97,3 +97,55 @@ proof fn reducing_keeps_worth(
   )
   multiply_both_sides(given * all_weight * weight.whole, weight.part * all_points, agreement.whole)
 }
+
+pub proof fn passes_by_the_rules(
+  vote: Vote,
+  criteria: [Criterion],
+  a: [Amount],
+  b: [Amount],
+  level: Share,
+) {
+  require rules.are_sound(criteria), vote.is_true_of(criteria, a, b)
+  claim vote.passes(level) == rules.outranks(criteria, a, b, level)
+
+  given = rules.given_weight(criteria, a, b, criteria.size)
+  ordering.order_is_transitive(
+    as_weight(level, criteria),
+    given,
+    as_weight(vote.agreement, criteria),
+  )
+  ordering.order_is_transitive(
+    as_weight(level, criteria),
+    as_weight(vote.agreement, criteria),
+    given,
+  )
+}
+
+pub proof fn wider_lead_is_no_weaker(
+  criteria: [Criterion],
+  weak: Vote,
+  a: [Amount],
+  b: [Amount],
+  strong: Vote,
+  higher_a: [Amount],
+  lower_b: [Amount],
+) {
+  require rules.are_sound(criteria)
+  require weak.is_true_of(criteria, a, b), strong.is_true_of(criteria, higher_a, lower_b)
+  require rules.dominates(criteria, higher_a, a), rules.dominates(criteria, b, lower_b)
+  claim strong.is_no_weaker(weak)
+
+  less = rules.given_weight(criteria, a, b, criteria.size)
+  more = rules.given_weight(criteria, higher_a, lower_b, criteria.size)
+  ordering.wider_lead(criteria, a, b, criteria, higher_a, lower_b)
+  ordering.order_is_transitive(as_weight(weak.agreement, criteria), less, more)
+  ordering.order_is_transitive(
+    as_weight(weak.agreement, criteria),
+    more,
+    as_weight(strong.agreement, criteria),
+  )
+}
+
+spec fn as_weight(fraction: Share, criteria: [Criterion]) -> Fraction {
+  Fraction { part: fraction.part * rules.total_weight(criteria), whole: fraction.whole }
+}
