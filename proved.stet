@@ -1,13 +1,16 @@
 // What a committee can rely on, stated about `Scheme.grade` itself. This file is only here for its
 // proofs, and the package's users can't import it.
 
+part explanation_proofs
+
 import ./comparison { Comparison }
 import ./criterion { Amount, Criterion }
 import ./grade
 import ./ordering
-import ./rules
+import ./rules { Fraction }
 import ./scheme { Scheme }
 import ./share { Share }
+import ./vote { PartialSupport, Vote }
 
 // One score that's a veto gap short of a profile keeps the item below that boundary, whatever the
 // weights, the level and the other scores are.
@@ -98,6 +101,55 @@ pub proof fn outcomes_are_true(
     == rules.is_vetoed(scheme.criteria, scores, scheme.boundaries[at].profile)
   claim (comparisons[at].outcome(level) is :fell_short | :vetoed)
     == rules.stops(scheme, scores, level, at)
+}
+
+// This and the next are about any true vote, so they cover both the item's and the profile's.
+pub proof fn each_criterion_is_on_one_side(
+  scheme: Scheme,
+  held: Vote,
+  a: [Amount],
+  b: [Amount],
+  at: Size,
+) {
+  require held.is_true_of(scheme.criteria, a, b), at < scheme.criteria.size
+
+  spec name = scheme.criteria[at].name
+  spec is_partly = held.partly_in_favor.any(partial => partial.name == name)
+  claim Int(held.in_favor.has(name)) + Int(is_partly) + Int(held.against.has(name)) == 1
+
+  finding_a_name(scheme.criteria, a, b, scheme.criteria.size, at)
+  finding_a_fraction(held.partly_in_favor, scheme.criteria, a, b, scheme.criteria.size, at)
+}
+
+// Someone who has only a vote and the weights can work out its agreement exactly.
+pub proof fn the_explanation_adds_up(scheme: Scheme, held: Vote, a: [Amount], b: [Amount]) {
+  require held.is_true_of(scheme.criteria, a, b)
+
+  spec stated = stated_weight(held, scheme.criteria, scheme.criteria.size)
+  claim stated.part * held.agreement.whole
+    == held.agreement.part * rules.total_weight(scheme.criteria) * stated.whole
+
+  given = rules.given_weight(scheme.criteria, a, b, scheme.criteria.size)
+  stated_weight_is_given(held, scheme.criteria, a, b, scheme.criteria.size)
+  ordering.order_is_transitive(stated, given, vote.as_weight(held.agreement, scheme.criteria))
+  ordering.order_is_transitive(vote.as_weight(held.agreement, scheme.criteria), given, stated)
+}
+
+// The weight that a vote says the first `count` criteria gave.
+spec fn stated_weight(held: Vote, criteria: [Criterion], count: Int) -> Fraction {
+  claim result.whole > 0
+
+  if count <= 0 or count > criteria.size { return Fraction { part: 0, whole: 1 } }
+  last = criteria[count - 1]
+  before = stated_weight(held, criteria, count - 1)
+  rules.add_weighted(before, last.weight.units, stated_support(held, last.name))
+}
+
+spec fn stated_support(held: Vote, name: Text) -> Fraction {
+  if held.in_favor.has(name) { return Fraction { part: 1, whole: 1 } }
+  partial = held.partly_in_favor.first_where(each => each.name == name)
+    else return Fraction { part: 0, whole: 1 }
+  Fraction { part: partial.fraction.part, whole: partial.fraction.whole }
 }
 
 // `Scheme.grade` claims that a band is right at each level that it has. That alone would let a

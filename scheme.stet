@@ -28,6 +28,7 @@ pub type Scheme {
   points: List<Int>,
 }
   claim rules.are_sound(@criteria) and rules.are_ordered(@criteria, @boundaries)
+  claim rules.are_distinct(@criteria.map(criterion => criterion.name))
   claim are_exact(@points, @criteria)
   claim @level.part > 0
   claim @categories.size == @boundaries.size + 1

@@ -111,7 +111,7 @@ pub spec fn Vote.is_true_of(self, criteria: [Criterion], a: [Amount], b: [Amount
 }
 
 // Whether these are the criteria that partly agree, among the first `count`, with their fractions.
-spec fn are_the_partial_supports(
+pub spec fn are_the_partial_supports(
   partials: [PartialSupport],
   criteria: [Criterion],
   a: [Amount],

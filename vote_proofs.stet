@@ -146,6 +146,6 @@ pub proof fn wider_lead_is_no_weaker(
   )
 }
 
-spec fn as_weight(fraction: Share, criteria: [Criterion]) -> Fraction {
+pub spec fn as_weight(fraction: Share, criteria: [Criterion]) -> Fraction {
   Fraction { part: fraction.part * rules.total_weight(criteria), whole: fraction.whole }
 }
