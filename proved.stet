@@ -40,6 +40,22 @@ pub proof fn improving_never_lowers(scheme: Scheme, before: [Amount], after: [Am
   }
 }
 
+// Any number of preference gaps may be added or widened at once.
+pub proof fn widening_never_lowers_cautious(scheme: Scheme, wider: Scheme, scores: [Amount]) {
+  require scores.size == scheme.criteria.size, rules.widens(wider.criteria, scheme.criteria)
+  require wider.boundaries == scheme.boundaries, wider.level == scheme.level
+  claim wider.grade(scores).cautious.rank >= scheme.grade(scores).cautious.rank
+
+  prove every at, boundary in scheme.boundaries {
+    if rules.clears(scheme, scores, scheme.level, at) {
+      rules.clears(wider, scores, wider.level, at)
+    }
+  } by {
+    profile = boundary.profile
+    ordering.wider_lead(scheme.criteria, scores, profile, wider.criteria, scores, profile)
+  }
+}
+
 pub proof fn generous_is_never_lower(scheme: Scheme, scores: [Amount]) {
   require scores.size == scheme.criteria.size
   claim scheme.grade(scores).generous.rank >= scheme.grade(scores).cautious.rank
@@ -159,6 +175,15 @@ pub proof fn each_level_is_in_one_band(scheme: Scheme, scores: [Amount], level: 
   claim scheme.grade(scores).bands.count(band => band.has(level)) == Int(level.part > 0)
 
   grade.chained_bands_cover_once(scheme.grade(scores).bands, level)
+}
+
+// The limit on fineness never turns away a committee that has no use for partial agreement.
+pub proof fn only_gaps_are_too_fine(criteria: [Criterion]) {
+  require rules.are_sound(criteria)
+  require every each in criteria { (each.preference_gap else each.margin) == each.margin }
+  claim not rules.are_too_fine(criteria)
+
+  prove every count in 0..=criteria.size { rules.common_span(criteria[..count]) == 1 }
 }
 
 pub proof fn equal_fractions_are_equal_shares(a: Share, b: Share) {
