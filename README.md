@@ -53,17 +53,29 @@ demo/main.stet is a longer program, which explains each of its grades.
 |-|-|
 | `weight` | Its say in a vote. Only the proportions matter, and a criterion that weighs 0 can still veto. |
 | `better` | `:higher`, which is the default, or `:lower`. |
-| `margin` | A score that's worse by no more than this still agrees. The default is 0. |
+| `margin` | A score that's worse by no more than this still agrees in full. The default is 0. |
+| `preference_gap` | A score that's past the margin gets part of the weight, until it's worse by this much and gets none. It can be anything from the margin to the veto gap. By default there's none, which is like one equal to the margin. |
 | `veto_gap` | A score that's worse by this much or more vetoes. It has to exceed the margin. By default there's no veto. |
+
+Between the margin and the preference gap, a criterion gives (preference gap − shortfall) /
+(preference gap − margin) of its weight. With `preference_gap: 10` on cost above, a cost of 122 gets
+all of cost's weight at "approved", 124 gets 3/4 of it, and 130 gets none. A veto is all or nothing.
 
 These numbers and the scores are `Amount`s: exact decimals with six places, up to about 9 trillion
 either way. `Amount.read(text)` reads one. The agreement level is an exact fraction above 0, such as
 `Share(2, 3)` or `Share.percent(60)`.
 
 `Scheme(…)` fails with an `InvalidScheme` that names the fault: a negative weight or margin, a veto
-gap within the margin, a total weight that's 0 or too large for an Amount, a repeated name, a level
-of 0, or a profile that has the wrong size or is worse on some criterion than the one before it.
-`grade` fails only with `WrongScoreCount`.
+gap within the margin, a preference gap below the margin or above the veto gap, a total weight that's
+0 or too large for an Amount, gaps that are too fine, a repeated name, a level of 0, or a profile
+that has the wrong size or is worse on some criterion than the one before it. `grade` fails only with
+`WrongScoreCount`.
+
+Agreements are exact, which limits how fine the gaps can be. Take the sum of the weights as their
+smallest whole proportions, so that 40, 35 and 25 give 20. Multiply it by the least common multiple
+of the nonzero spans from margin to preference gap, in millionths, counting criteria that weigh 0. A
+scheme is too fine if that's over 9,223,372,036,854,775,807 (about 9.2 × 10^18), and rounder gaps,
+margins or weights will mend it. A scheme without preference gaps is never too fine.
 
 ## What you get
 
@@ -71,8 +83,13 @@ of 0, or a profile that has the wrong size or is worse on some criterion than th
 |-|-|
 | `cautious` | The highest category whose boundary the item clears, with its `name` and its `rank` from 0. |
 | `generous` | The category just below the first boundary that vetoes the item, or that it falls short of. |
-| `comparisons` | Two votes for each boundary. `item` is on whether the item is at least as good as the profile, and `profile` is on the reverse. Each has its `agreement`, and the criteria that are `in_favor`, `against` and among its `vetoes`. |
+| `comparisons` | Two votes for each boundary. `item` is on whether the item is at least as good as the profile, and `profile` is on the reverse. Each has its `agreement`, and the criteria that are `in_favor`, `partly_in_favor`, `against` and among its `vetoes`. |
 | `bands` | Both categories at every agreement level. A band runs from just `above` one level `up_to` another, and the result changes from each band to the next. |
+
+A vote's agreement is the weight given, over the total weight. Each criterion is on one of the three
+sides, by its shortfall alone, even if it weighs 0. One that's partly in favor is a `PartialSupport`,
+with its `name` and the `fraction` of its own weight that it gave. Any agreement or end of a band
+that's above 0 can be used as a level.
 
 A vote passes when its agreement reaches the level and it has no vetoes.
 `comparison.outcome(scheme.level)` is the first of these that applies:
@@ -87,10 +104,11 @@ A vote passes when its agreement reaches the level and it has no vetoes.
 Unlike the textbook's optimistic procedure, the generous category never gets past a veto. A higher
 level can raise the generous category, since the profile has to reach that level too. So can adding a
 veto gap, since an item that leads by that much vetoes the profile, whatever the criterion weighs.
+Adding a preference gap can lower the generous category, since it helps the profile's vote too.
 
-Time and memory for a grade grow with criteria × boundaries, and with the length of the criteria's
-names, since each vote holds its own copy of them. With 10 criteria and 4 boundaries, a million
-grades take about two seconds.
+Time and memory for a grade grow with criteria × boundaries, and with the length of the names, since
+each vote and band holds its own copies. With 10 criteria and 4 boundaries, a million grades take
+about two seconds, or about twice as long with a preference gap on every criterion.
 
 ## What's proved
 
@@ -98,14 +116,18 @@ For every scheme and item:
 
 - A veto keeps both categories below its boundary, whatever the weights and the level.
 - Improving any of an item's scores never lowers either category.
+- Adding or widening preference gaps never lowers the cautious category, if the scheme is still
+  accepted.
 - Both categories follow the rules above, in exact arithmetic, from the scheme and the item's own
   scores alone. So other items can't affect them.
 - The generous category is never below the cautious one.
-- An item that's as good as a profile on every criterion gets at least its category. One that's
-  worse by more than the margin on every criterion never does.
+- An item that's as good as a profile on every criterion gets at least its category. One with every
+  criterion against it never does.
 - No item lands in a category that lies between two equal profiles.
 - Each vote has the right agreement and the right criteria on each side, with none left out or
-  counted twice, and each outcome is right.
+  counted twice. Each partial fraction and each outcome is right.
+- The weights in favor, plus the stated fractions of those partly in favor, make exactly the stated
+  agreement.
 - Every level above 0 is in exactly one band, which gives the right categories at that level. Each
   band differs from its neighbors.
 
@@ -131,7 +153,7 @@ and functions that they describe.
 - The wording of each refusal's message.
 - A criterion's defaults, and an Amount's places and range.
 - That schemes with 200,000 criteria, 200,000 boundaries or 1,000 of each are graded within loose
-  limits on time and memory.
+  limits on time and memory, and so is an item with 100,000 bands.
 - That a program which says `must not panic` and `must terminate` can call every function.
   `stet add` mentions one loop that may not end, but such a program proves that it does.
 - That the example above and the demo print what they should.

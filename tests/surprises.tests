@@ -1,4 +1,4 @@
-// Results that follow from the rules, but may surprise a committee. NOTES.md asks about each one.
+// Results that follow from the rules, but may surprise a committee. The owner has chosen each one.
 
 import outranking { Amount, Boundary, Criterion, Grade, Scheme, Share }
 
