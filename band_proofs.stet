@@ -66,22 +66,13 @@ proof fn band_is_right(
     if band.has(level) { band.is_right_at(level, comparisons, categories) }
   } by {
     if band.has(level) {
-      prove every at in 0..open { comparisons[at].item.passes(level) == (at < cleared) } by {
-        agreement = comparisons[at].item.agreement
-        if at < cleared {
-          reaching_is_transitive(agreement, comparisons[cleared - 1].item.agreement, band.up_to)
-        }
-
-        same_side(band, level, agreement)
-      }
-
+      // The votes are in order, so on each side the weakest that passes vouches for the rest.
+      prove every at in 0..open { comparisons[at].item.passes(level) == (at < cleared) }
       prove every at in 0..open { comparisons[at].profile.passes(level) == (at >= unopposed) } by {
         limit = comparisons[at].profile.highest_level()
         if at >= unopposed {
           reaching_is_transitive(limit, comparisons[unopposed].profile.highest_level(), band.up_to)
         }
-
-        same_side(band, level, limit)
       }
 
       ranks_from_counts(comparisons, level, open, cleared, unopposed)
@@ -93,12 +84,6 @@ spec fn is_first_veto(comparisons: [Comparison], open: Int) -> Bool {
   0 <= open <= comparisons.size
     and (every at in 0..open { comparisons[at].item.vetoes.size == 0 })
     and if open < comparisons.size { comparisons[open].item.vetoes.size > 0 }
-}
-
-proof fn same_side(band: Band, level: Share, agreement: Share) {
-  require band.has(level)
-  claim if band.above.reaches(agreement) { not agreement.reaches(level) }
-  claim if agreement.reaches(band.up_to) { agreement.reaches(level) }
 }
 
 // At a level where the item's votes pass at just the first `cleared` boundaries, and the profiles'

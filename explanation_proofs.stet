@@ -7,14 +7,6 @@ spec fn have_distinct_names(criteria: [Criterion]) -> Bool {
   rules.are_distinct(criteria.map(criterion => criterion.name))
 }
 
-proof fn names_differ(criteria: [Criterion], first: Size, second: Size) {
-  require have_distinct_names(criteria), first < criteria.size, second < criteria.size
-  claim (criteria[first].name == criteria[second].name) == (first == second)
-
-  names = criteria.map(criterion => criterion.name)
-  prove names[first] == criteria[first].name and names[second] == criteria[second].name
-}
-
 proof fn finding_a_name(criteria: [Criterion], a: [Amount], b: [Amount], count: Size, at: Size) {
   require have_distinct_names(criteria), count <= criteria.size, at < criteria.size
 
@@ -24,10 +16,7 @@ proof fn finding_a_name(criteria: [Criterion], a: [Amount], b: [Amount], count: 
   claim rules.names(criteria, count, i => rules.objects(criteria, a, b, i)).has(name)
     == (at < count and rules.objects(criteria, a, b, at))
 
-  if count > 0 {
-    finding_a_name(criteria, a, b, count - 1, at)
-    names_differ(criteria, at, count - 1)
-  }
+  if count > 0 { finding_a_name(criteria, a, b, count - 1, at) }
 }
 
 proof fn finding_a_fraction(
@@ -55,7 +44,6 @@ proof fn finding_a_fraction(
   if count > 0 {
     before = partials.size - Int(rules.partly_agrees(criteria, a, b, count - 1))
     finding_a_fraction(partials[..before], criteria, a, b, count - 1, at)
-    names_differ(criteria, at, count - 1)
   }
 }
 
@@ -87,6 +75,5 @@ proof fn stated_weight_is_given(
     stated_before = stated_weight(held, criteria, last)
     given_before = rules.given_weight(criteria, a, b, last)
     ordering.adding_keeps_order(stated_before, given_before, weight, found, support)
-    ordering.adding_keeps_order(given_before, stated_before, weight, support, found)
   }
 }

@@ -68,10 +68,12 @@ fn find_bands(comparisons: [Comparison], categories: [Category]) -> List<Band> {
   var bands = List<Band>(), above = share.zero
   loop {
     decreases cleared + open - unopposed
-
-    // The votes that have been left behind fail at every level from here on.
     invariant 0 <= cleared <= open and 0 <= unopposed <= open
+
+    // The item's votes that have been left behind fail at every level from here on.
     invariant every at in cleared..open { above.reaches(comparisons[at].item.agreement) }
+
+    // So do the profiles'.
     invariant every at in 0..unopposed { above.reaches(comparisons[at].profile.highest_level()) }
 
     // The bands so far cover the levels up to `above`, with no gaps.

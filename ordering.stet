@@ -29,9 +29,6 @@ pub proof fn wider_lead(
   prove if rules.is_vetoed(wider, higher_a, lower_b) { rules.is_vetoed(criteria, a, b) }
   prove every level: Share {
     if rules.outranks(criteria, a, b, level) { rules.outranks(wider, higher_a, lower_b, level) }
-  } by {
-    needed = Fraction { part: level.part * rules.total_weight(criteria), whole: level.whole }
-    order_is_transitive(needed, less, more)
   }
 }
 
@@ -90,17 +87,6 @@ pub proof fn adding_keeps_order(
 
   spec low_total = rules.add_weighted(low_sum, weight, low)
   claim low_total.is_at_most(rules.add_weighted(high_sum, weight, high))
-
-  mul_monotonic(
-    low_sum.part * high_sum.whole,
-    high_sum.part * low_sum.whole,
-    low.whole * high.whole,
-  )
-  mul_monotonic(
-    low.part * high.whole,
-    high.part * low.whole,
-    weight * low_sum.whole * high_sum.whole,
-  )
 }
 
 pub proof fn order_is_transitive(low: Fraction, middle: Fraction, high: Fraction) {

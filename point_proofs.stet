@@ -18,11 +18,6 @@ proof fn unit_divides_weights(criteria: [Criterion]) {
     before = rules.weight_unit(rest)
     unit_divides_weights(rest)
     if before > 0 or last.weight > 0 { divisors.gcd_divides(before, last.weight.units) }
-    if before > 0 {
-      prove every criterion in rest { criterion.weight.units % unit == 0 } by {
-        divisors.dividing_is_transitive(unit, before, criterion.weight.units)
-      }
-    }
   }
 }
 
@@ -34,10 +29,7 @@ proof fn span_divides_common_span(criteria: [Criterion], at: Int) {
   before = rules.common_span(rest)
   span = rules.span(criteria[rest.size])
   if span > 0 { divisors.lcm_is_a_multiple(before, span) }
-  if at < rest.size {
-    span_divides_common_span(rest, at)
-    divisors.dividing_is_transitive(rules.span(criteria[at]), before, rules.common_span(criteria))
-  }
+  if at < rest.size { span_divides_common_span(rest, at) }
 }
 
 proof fn common_span_only_grows(criteria: [Criterion], count: Int) {
@@ -73,8 +65,6 @@ proof fn unit_divides_total(criteria: [Criterion], unit: Int) {
   if criteria.last() is some(last) {
     rest = criteria[..criteria.size - 1]
     unit_divides_total(rest, unit)
-    times = rules.total_weight(rest) / unit + last.weight.units / unit
-    division_is_unique(rules.total_weight(criteria), unit, times, 0)
   }
 }
 
@@ -86,8 +76,6 @@ proof fn rescaling(weight: Int, total: Int, unit: Int, multiple: Int) {
   claim 0 <= points <= total / unit * multiple and points % multiple == 0
   claim points * unit == weight * multiple
   claim points * total == weight * (total / unit * multiple)
-
-  divisors.multiple_divides(multiple, weight / unit)
 }
 
 proof fn points_are_exact(points: [Int], criteria: [Criterion], unit: Int, multiple: Int) {
@@ -99,26 +87,15 @@ proof fn points_are_exact(points: [Int], criteria: [Criterion], unit: Int, multi
   claim are_exact(points, criteria)
 
   total = rules.total_weight(criteria)
-  prove every at, criterion in criteria {
-    points[at] * unit == criterion.weight.units * multiple
-  } by {
-    rescaling(criterion.weight.units, total, unit, multiple)
-  }
 
   total_of_points(points, criteria, unit, multiple)
   rescaling(total, total, unit, multiple)
-  prove points.sum() == total / unit * multiple
-  prove points.sum() > 0
   prove every at, criterion in criteria {
     points[at] >= 0
       and points[at] * total == criterion.weight.units * points.sum()
       and (if rules.span(criterion) > 0 { points[at] % rules.span(criterion) == 0 })
   } by {
-    rescaling(criterion.weight.units, total, unit, multiple)
-    if rules.span(criterion) > 0 {
-      span_divides_common_span(criteria, at)
-      divisors.dividing_is_transitive(rules.span(criterion), multiple, points[at])
-    }
+    if rules.span(criterion) > 0 { span_divides_common_span(criteria, at) }
   }
 }
 

@@ -145,10 +145,7 @@ pub proof fn the_explanation_adds_up(scheme: Scheme, held: Vote, a: [Amount], b:
   claim stated.part * held.agreement.whole
     == held.agreement.part * rules.total_weight(scheme.criteria) * stated.whole
 
-  given = rules.given_weight(scheme.criteria, a, b, scheme.criteria.size)
   stated_weight_is_given(held, scheme.criteria, a, b, scheme.criteria.size)
-  ordering.order_is_transitive(stated, given, vote.as_weight(held.agreement, scheme.criteria))
-  ordering.order_is_transitive(vote.as_weight(held.agreement, scheme.criteria), given, stated)
 }
 
 // The weight that a vote says the first `count` criteria gave.

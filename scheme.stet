@@ -296,6 +296,8 @@ proof fn ranks_by_the_rules(
   } by {
     profile = scheme.boundaries[at].profile
     vote.passes_by_the_rules(each.item, scheme.criteria, scores, profile, level)
+
+    // Whether the item fell short depends on the profile's vote too.
     vote.passes_by_the_rules(each.profile, scheme.criteria, profile, scores, level)
   }
 }

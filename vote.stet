@@ -61,7 +61,11 @@ pub fn hold(criteria: [Criterion], points: [Int], scores: [Amount], reference: [
   var given = 0, total = 0
   for at, criterion in criteria {
     invariant total == points[..at].sum() and 0 <= given <= total
+
+    // The points given so far are worth exactly the weight that the rules give.
     invariant is_the_tally(given, criteria, points, scores, reference, at)
+
+    // Each list is right for the criteria so far.
     invariant are_the_partial_supports(partly_in_favor, criteria, scores, reference, at)
     invariant in_favor
       == rules.names(criteria, at, i => rules.agrees(criteria, scores, reference, i))

@@ -61,10 +61,6 @@ proof fn adding_keeps_worth(
   require own_points * all_weight == weight * all_points
   require added * support.whole == own_points * support.part
   claim is_worth(before + added, rules.add_weighted(sum, weight, support), all_points, all_weight)
-
-  multiply_both_sides(before * all_weight * sum.whole, sum.part * all_points, support.whole)
-  multiply_both_sides(added * support.whole, own_points * support.part, all_weight * sum.whole)
-  multiply_both_sides(own_points * all_weight, weight * all_points, support.part * sum.whole)
 }
 
 proof fn no_remainder(own_points: Int, fraction: Share, support: Fraction) {
@@ -76,7 +72,6 @@ proof fn no_remainder(own_points: Int, fraction: Share, support: Fraction) {
 
   step = own_points / support.whole
   multiply_both_sides(fraction.part * support.whole, support.part * fraction.whole, step)
-  division_is_unique(own_points * fraction.part, fraction.whole, step * support.part, 0)
 }
 
 proof fn reducing_keeps_worth(
@@ -89,13 +84,6 @@ proof fn reducing_keeps_worth(
   require is_worth(given, weight, all_points, all_weight), all_points > 0
   require agreement.part * all_points == given * agreement.whole
   claim agreement.part * all_weight * weight.whole == weight.part * agreement.whole
-
-  multiply_both_sides(
-    agreement.part * all_points,
-    given * agreement.whole,
-    all_weight * weight.whole,
-  )
-  multiply_both_sides(given * all_weight * weight.whole, weight.part * all_points, agreement.whole)
 }
 
 pub proof fn passes_by_the_rules(
@@ -107,18 +95,6 @@ pub proof fn passes_by_the_rules(
 ) {
   require rules.are_sound(criteria), vote.is_true_of(criteria, a, b)
   claim vote.passes(level) == rules.outranks(criteria, a, b, level)
-
-  given = rules.given_weight(criteria, a, b, criteria.size)
-  ordering.order_is_transitive(
-    as_weight(level, criteria),
-    given,
-    as_weight(vote.agreement, criteria),
-  )
-  ordering.order_is_transitive(
-    as_weight(level, criteria),
-    as_weight(vote.agreement, criteria),
-    given,
-  )
 }
 
 pub proof fn wider_lead_is_no_weaker(
@@ -139,13 +115,8 @@ pub proof fn wider_lead_is_no_weaker(
   more = rules.given_weight(criteria, higher_a, lower_b, criteria.size)
   ordering.wider_lead(criteria, a, b, criteria, higher_a, lower_b)
   ordering.order_is_transitive(as_weight(weak.agreement, criteria), less, more)
-  ordering.order_is_transitive(
-    as_weight(weak.agreement, criteria),
-    more,
-    as_weight(strong.agreement, criteria),
-  )
 }
 
-pub spec fn as_weight(fraction: Share, criteria: [Criterion]) -> Fraction {
+spec fn as_weight(fraction: Share, criteria: [Criterion]) -> Fraction {
   Fraction { part: fraction.part * rules.total_weight(criteria), whole: fraction.whole }
 }
