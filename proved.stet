@@ -90,7 +90,7 @@ pub proof fn failing_everywhere_is_never_enough(scheme: Scheme, scores: [Amount]
   claim scheme.grade(scores).generous.rank <= boundary
 
   profile = scheme.boundaries[boundary].profile
-  prove rules.given_weight(scheme.criteria, scores, profile, scores.size).part == 0
+  nothing_is_given(scheme.criteria, scores, profile, scores.size)
   unanimous(scheme.criteria, profile, scores, scores.size)
   prove rules.stops(scheme, scores, scheme.level, boundary)
 }
@@ -213,4 +213,12 @@ proof fn unanimous(criteria: [Criterion], a: [Amount], b: [Amount], count: Size)
 
   spec given = rules.given_weight(criteria, a, b, count)
   claim given.part == rules.total_weight(criteria[..count]) * given.whole
+}
+
+proof fn nothing_is_given(criteria: [Criterion], a: [Amount], b: [Amount], count: Size) {
+  require every at in 0..count { rules.objects(criteria, a, b, at) }
+  claim rules.given_weight(criteria, a, b, count).part == 0
+
+  // The prover can find this induction by itself, but only after a long search.
+  if count > 0 { nothing_is_given(criteria, a, b, count - 1) }
 }
