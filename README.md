@@ -155,7 +155,6 @@ and functions that they describe.
 - That schemes with 200,000 criteria, 200,000 boundaries or 1,000 of each are graded within loose
   limits on time and memory, and so is an item with 100,000 bands.
 - That a program which says `must not panic` and `must terminate` can call every function.
-  `stet add` mentions one loop that may not end, but such a program proves that it does.
 - That the example above and the demo print what they should.
 
 Grades are also tested against a plain model, on generated schemes. The time for a million grades was
