@@ -1,10 +1,16 @@
 # Notes
 
 ## Open questions
-None.
+- **Where does an item go that's vetoed at one boundary, but clears a higher one?** That can happen
+  when the lower boundary has the smaller veto gap. In README.md's scheme, give "approved" its own
+  gap of 10 for safety: [90, 9, 58] is vetoed there, and clears "preferred". The ticket's "highest
+  whose boundary the item clears" would make it cautiously preferred, past a veto and above its
+  generous category, which breaks rules 1 and 5. So here it's rejected both ways, and its vote at
+  "preferred" still shows as cleared. The alternative is to refuse a scheme that allows this.
 
 ## Rules that must always hold
-1. A veto blocks a boundary however much weight is in favor, for both categories.
+1. A veto blocks a boundary however much weight is in favor, for both categories. Both stay below
+   it, even if the item clears a higher one.
 2. Improving an item on any criterion never lowers either of its categories.
 3. An item's category never depends on which other items are being graded.
 4. An item clears a boundary exactly when the weight given reaches the level and nothing vetoes.
@@ -22,9 +28,14 @@ None.
 12. Agreements and the ends of bands are exact, and any of them above 0 can be a level. A scheme
     whose gaps are too fine for that is refused when it's made, never when an item is graded. One
     without preference gaps is never too fine.
+13. Making a boundary's veto gap smaller, or adding one where none applied, never raises either of
+    an item's categories.
+14. A boundary's own veto gaps decide only the vetoes in the item's vote there. They never change an
+    agreement, a criterion's side or the profile's vote.
 
 ## Other rules
-- Two neighboring profiles may be equal. No item then lands in the category between them.
+- Two neighboring profiles may be equal. No item then lands in the category between them, if the
+  same veto gaps apply at both.
 - A scheme may have no boundaries, and then every item is in its one category.
 - Names are compared exactly, so "Cost" and "cost" are different criteria.
 - A scheme with several faults is refused for just one of them, and which one isn't promised.
