@@ -19,6 +19,7 @@ pub type Amount = criterion.Amount
 pub type Criterion = criterion.Criterion
 pub type Direction = criterion.Direction
 pub type Boundary = scheme.Boundary
+pub type VetoGap = scheme.VetoGap
 pub type Scheme = scheme.Scheme
 pub type Share = share.Share
 

@@ -2,7 +2,7 @@
 // is built, and nothing here calls the code that it describes.
 
 import ./criterion { Amount, Criterion }
-import ./scheme { Boundary, InvalidScheme, Scheme }
+import ./scheme { Boundary, InvalidScheme, Scheme, VetoGap }
 import ./share { Share }
 
 pub spec fn worse_by(criterion: Criterion, score: Amount, reference: Amount) -> Int {
@@ -259,7 +259,33 @@ pub spec fn has_fault(
       boundaries[upper].category == category
         and is_worse_on(criteria, boundaries[upper].profile, boundaries[upper - 1].profile, name)
     }
+    :boundary_veto_within_margin(category, name) => any each in criteria {
+      each.name == name and gives_a_gap(boundaries, category, name, gap => gap <= each.margin)
+    }
+    :boundary_veto_below_preference(category, name) => any each in criteria {
+      each.name == name
+        and each.preference_gap is some(preference)
+        and gives_a_gap(boundaries, category, name, gap => gap < preference)
+    }
+    :unknown_criterion(category, name) => gives_a_gap(boundaries, category, name, _ => true)
+      and every each in criteria { each.name != name }
+    :repeated_veto_gap(category, name) => any each in boundaries {
+      each.category == category and is_repeated(each.veto_gaps.map(own => own.criterion), name)
+    }
     :zero_level => level.part == 0
+  }
+}
+
+// Whether this category's boundary has a veto gap for this name, of a size that matches.
+spec fn gives_a_gap(
+  boundaries: [Boundary],
+  category: Text,
+  name: Text,
+  matches: fn(Amount) -> Bool,
+) -> Bool {
+  any each in boundaries {
+    each.category == category
+      and any own in each.veto_gaps { own.criterion == name and matches(own.gap) }
   }
 }
 

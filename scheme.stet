@@ -15,7 +15,13 @@ pub data Boundary {
   category: Text,
   // A reference score for each criterion, in the order of the criteria.
   profile: List<Amount>,
+  // In the item's vote at this boundary, each of these takes the place of its criterion's veto gap.
+  veto_gaps: List<VetoGap> = [],
 }
+
+// A boundary's own veto gap for the criterion with this name. Like a criterion's, it has to be
+// larger than the margin, and can't be below the preference gap.
+pub data VetoGap { criterion: Text, gap: Amount }
 
 pub type Scheme {
   pub readonly criteria: List<Criterion>,
@@ -26,6 +32,9 @@ pub type Scheme {
   pub readonly level: Share,
   // Each criterion's weight, in the points that votes are counted in.
   points: List<Int>,
+  // Each boundary's own veto gaps, in the order of the criteria, so that grading looks up no names.
+  // The list is empty for a boundary that has none.
+  own_gaps: List<List<Amount?>>,
 }
   claim rules.are_sound(@criteria) and rules.are_ordered(@criteria, @boundaries)
   claim rules.are_distinct(@criteria.map(criterion => criterion.name))
@@ -48,7 +57,11 @@ pub type InvalidScheme =
   | repeated_criterion(Text)
   | repeated_category(Text)
   | wrong_profile_size(Text)
-  | profile_out_of_order(Text, Text)  // The category, and then the criterion.
+  | profile_out_of_order(Text, Text)  // This and the next four hold a category, then a criterion.
+  | boundary_veto_within_margin(Text, Text)
+  | boundary_veto_below_preference(Text, Text)
+  | unknown_criterion(Text, Text)
+  | repeated_veto_gap(Text, Text)
   | zero_level
 
 pub InvalidScheme is Shown {
@@ -69,6 +82,13 @@ pub InvalidScheme is Shown {
         "the profile of {category} needs one score for each criterion"
       :profile_out_of_order(category, name) =>
         "the profile of {category} is worse on {name} than the profile before it"
+      :boundary_veto_within_margin(category, name) =>
+        "the veto gap of {name} at {category} has to be larger than its margin"
+      :boundary_veto_below_preference(category, name) =>
+        "the veto gap of {name} at {category} is below its preference gap"
+      :unknown_criterion(category, name) =>
+        "{category} has a veto gap for {name}, but no criterion has that name"
+      :repeated_veto_gap(category, name) => "{category} has two veto gaps for {name}"
       :zero_level => "the agreement level has to be above 0"
     }
   }
@@ -119,9 +139,10 @@ pub fn Scheme.new(
   // At 0, an item would clear a boundary with nothing in its favor.
   if level.part == 0 { fail :zero_level }
 
+  own_gaps = place_all_gaps(criteria, boundaries)
   points = allot(criteria) else fail :too_fine
   categories = List.filled_by(names.size, rank => Category { rank, name: names[rank] })
-  Scheme { criteria, categories, boundaries, level, points }
+  Scheme { criteria, categories, boundaries, level, points, own_gaps }
 }
 
 pub data WrongScoreCount { expected: Size, found: Size }
@@ -240,6 +261,44 @@ fn check_profiles(criteria: [Criterion], boundaries: [Boundary]) fails InvalidSc
       }
     }
   }
+}
+
+// Checks each boundary's own veto gaps, and puts them in the order of the criteria.
+fn place_all_gaps(criteria: [Criterion], boundaries: [Boundary]) -> List<List<Amount?>>
+    fails InvalidScheme {
+  // Most schemes have no use for an index of their criteria.
+  if boundaries.all(each => each.veto_gaps.is_empty()) { return List.filled(boundaries.size, []) }
+
+  var positions = Map<Text, Size>()
+  for at, criterion in criteria { positions[criterion.name] = at }
+
+  boundaries.map(boundary => place_gaps(criteria, positions, boundary))
+}
+
+fn place_gaps(
+  criteria: [Criterion],
+  positions: Map<Text, Size>,
+  boundary: Boundary,
+) -> List<Amount?> fails InvalidScheme {
+  proved require every _, at in positions { at < criteria.size }
+
+  if boundary.veto_gaps.is_empty() { return [] }
+
+  category = boundary.category
+  var placed: List<Amount?> = List.filled(criteria.size, none)
+  for own in boundary.veto_gaps {
+    name = own.criterion
+    at = positions.get(name) else fail :unknown_criterion(category, name)
+    if placed[at] is not none { fail :repeated_veto_gap(category, name) }
+    if own.gap <= criteria[at].margin { fail :boundary_veto_within_margin(category, name) }
+    if criteria[at].preference_gap is some(preference) and own.gap < preference {
+      fail :boundary_veto_below_preference(category, name)
+    }
+
+    placed[at] = own.gap
+  }
+
+  placed
 }
 
 fn first_repeat(names: [Text]) -> Text? {

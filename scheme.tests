@@ -92,4 +92,12 @@ test message {
   :zero_level                           => "the agreement level has to be above 0"
 }
 
+// One for a boundary's own gap says where it is, too.
+test message {
+  :boundary_veto_within_margin("good", "cost")    => "the veto gap of cost at good has to be larger than its margin"
+  :boundary_veto_below_preference("good", "cost") => "the veto gap of cost at good is below its preference gap"
+  :unknown_criterion("good", "cost")              => "good has a veto gap for cost, but no criterion has that name"
+  :repeated_veto_gap("good", "cost")              => "good has two veto gaps for cost"
+}
+
 expect "{WrongScoreCount { expected: 1, found: 0 }}" == "expected 1 score, but found 0"

@@ -16,6 +16,10 @@ test "by default, higher is better, with no margin, no preference gap and no vet
   }
 }
 
+test "by default, a boundary has no veto gaps of its own" {
+  expect Boundary { category: "good", profile: [5] }.veto_gaps.is_empty()
+}
+
 test "an amount has six places, and goes up to about 9 trillion either way" {
   expect Amount.read("0.000001") == Amount.units(1)
   expect Amount.read("9223372036854.775807") == Amount.units(Int.max_value())
