@@ -20,7 +20,8 @@ pub data Criterion {
   // and this gets part of it. It can't be below the margin or above the veto gap. Leaving it out is
   // like setting it to the margin.
   preference_gap: Amount? = none,
-  // A score that's worse by this much or more vetoes. It has to be larger than the margin.
+  // A score that's worse by this much or more vetoes. It has to be larger than the margin. A
+  // boundary can give its own in place of this.
   veto_gap: Amount? = none,
 }
 
@@ -28,11 +29,17 @@ pub data Criterion {
 internal type Stance = agrees | partly_agrees(Share) | objects | vetoes
 
 // Says what this criterion makes of the statement "`score` is at least as good as `reference`".
-internal fn Criterion.stance(self, score: Amount, reference: Amount) -> Stance {
+// `own_gap` is a boundary's veto gap, which takes the place of the criterion's.
+internal fn Criterion.stance(
+  self,
+  score: Amount,
+  reference: Amount,
+  own_gap: Amount? = none,
+) -> Stance {
   proved require rules.is_sound(self)
 
   shortfall = @shortfall(score, reference)
-  if @veto_gap is some(gap) and shortfall >= gap.units { return :vetoes }
+  if (own_gap else @veto_gap) is some(gap) and shortfall >= gap.units { return :vetoes }
   if shortfall <= @margin.units { return :agrees }
   if @preference_gap is some(gap) and shortfall < gap.units {
     return :partly_agrees(share.reduced(Int(gap.units - shortfall), @span()))

@@ -13,7 +13,7 @@ pub data Category {
 }
 
 pub data Grade {
-  // The highest category whose boundary the item clears.
+  // The highest category whose boundary the item clears, below any boundary that vetoes it.
   cautious: Category,
   // Where the item lands if it also gets past each undecided boundary.
   generous: Category,

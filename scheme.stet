@@ -39,6 +39,8 @@ pub type Scheme {
   claim rules.are_sound(@criteria) and rules.are_ordered(@criteria, @boundaries)
   claim rules.are_distinct(@criteria.map(criterion => criterion.name))
   claim are_exact(@points, @criteria)
+  claim @own_gaps.size == @boundaries.size
+  claim every gaps in @own_gaps { gaps.size == 0 or gaps.size == @criteria.size }
   claim @level.part > 0
   claim @categories.size == @boundaries.size + 1
   claim every rank, category in @categories { category.rank == rank }
@@ -185,7 +187,10 @@ pub fn Scheme.grade(self, scores: [Amount]) -> Grade fails WrongScoreCount uses 
     fail WrongScoreCount { expected: @criteria.size, found: scores.size }
   }
 
-  comparisons = @boundaries.map(boundary => compare(@criteria, @points, scores, boundary))
+  comparisons = List.filled_by(
+    @boundaries.size,
+    at => compare(@criteria, @points, scores, @boundaries[at], @own_gaps[at]),
+  )
   prove every level: Share {
     rules.is_cautious_rank(self, scores, level, comparison.cautious_rank(comparisons, level))
       and rules.is_generous_rank(self, scores, level, comparison.generous_rank(comparisons, level))
@@ -202,16 +207,20 @@ fn compare(
   points: [Int],
   scores: [Amount],
   boundary: Boundary,
+  own_gaps: [Amount?],
 ) -> Comparison {
+  require own_gaps.is_empty() or own_gaps.size == criteria.size
   require scores.size == criteria.size, boundary.profile.size == criteria.size
   proved require rules.are_sound(criteria), are_exact(points, criteria)
   claim result.category == boundary.category
   claim result.item.is_true_of(criteria, scores, boundary.profile)
   claim result.profile.is_true_of(criteria, boundary.profile, scores)
 
+  // The profile's vote keeps the criteria's gaps. A smaller one would veto the profile sooner, so a
+  // stricter boundary would help the item.
   Comparison {
     category: boundary.category,
-    item: vote.hold(criteria, points, scores, boundary.profile),
+    item: vote.hold(criteria, points, scores, boundary.profile, own_gaps),
     profile: vote.hold(criteria, points, boundary.profile, scores),
   }
 }

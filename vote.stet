@@ -39,8 +39,16 @@ internal fn Vote.highest_level(self) -> Share {
   if @vetoes.is_empty() { @agreement } else { share.zero }
 }
 
-// Votes on "`scores` is at least as good as `reference`".
-pub fn hold(criteria: [Criterion], points: [Int], scores: [Amount], reference: [Amount]) -> Vote {
+// Votes on "`scores` is at least as good as `reference`". `own_gaps` has a boundary's own veto gaps
+// in the order of the criteria, or is empty if there are none.
+pub fn hold(
+  criteria: [Criterion],
+  points: [Int],
+  scores: [Amount],
+  reference: [Amount],
+  own_gaps: [Amount?] = [],
+) -> Vote {
+  require own_gaps.is_empty() or own_gaps.size == criteria.size
   require scores.size == criteria.size, reference.size == criteria.size
   proved require rules.are_sound(criteria), are_exact(points, criteria)
   claim result.is_true_of(criteria, scores, reference)
@@ -75,7 +83,8 @@ pub fn hold(criteria: [Criterion], points: [Int], scores: [Amount], reference: [
 
     spec before = given
     total += points[at]
-    match criterion.stance(scores[at], reference[at]) {
+    own_gap = if own_gaps.is_empty() { none } else { own_gaps[at] }
+    match criterion.stance(scores[at], reference[at], own_gap) {
       :agrees => {
         in_favor.push(criterion.name)
         given += points[at]
