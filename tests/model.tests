@@ -1,28 +1,35 @@
 // Compares the package with a plain version of the textbook's two procedures, on generated schemes.
 // The numbers are small, so that ties with a margin, a gap or the level are common.
 
-import outranking { Amount, Boundary, Criterion, Grade, PartialSupport, Scheme, Share }
+import outranking { Amount, Boundary, Criterion, Grade, PartialSupport, Scheme, Share, VetoGap }
 
 type Small = Int where 0 <= it <= 3
 type Merit = Int where 0 <= it <= 10
 type Twelfths = Int where 1 <= it <= 12
 
 // One criterion, with the item's merit on it. More merit is always better, and becomes a lower
-// score if `is_cost`. Each profile needs its `rises` more merit than the one before.
+// score if `is_cost`. Each profile needs its `rises` more merit than the one before. `own_vetoes`
+// gives each boundary's own veto gap.
 data Row {
   weight: Small,
   is_cost: Bool,
   margin: Small,
   span: Small?,
   veto: Small?,
+  own_vetoes: [Small?; 3],
   rises: [Small; 3],
   merit: Merit,
 }
 
-// The extra row weighs at least 1, since a scheme with no weight is refused.
-data Case { first: Row, rest: List<Row>, boundary_count: Small }
+// The extra row weighs at least 1, since a scheme with no weight is refused. Without
+// `has_own_gaps`, few schemes would be free of them, and most items would be vetoed.
+data Case { first: Row, rest: List<Row>, boundary_count: Small, has_own_gaps: Bool }
 
-fn Case.rows(self) -> List<Row> { [Row { ..@first, weight: max(@first.weight, 1) }] + @rest }
+fn Case.rows(self) -> List<Row> {
+  rows = [Row { ..@first, weight: max(@first.weight, 1) }] + @rest
+  if @has_own_gaps { rows } else { rows.map(row => Row { ..row, own_vetoes: [none; 3] }) }
+}
+
 fn Row.needs(self, boundary: Int) -> Int { @rises[..boundary + 1].sum(rise => Int(rise)) }
 fn Row.gap(self) -> Int? { @veto.map(extra => @margin + 1 + extra) }
 
@@ -30,6 +37,11 @@ fn Row.gap(self) -> Int? { @veto.map(extra => @margin + 1 + extra) }
 fn Row.preference_gap(self) -> Int {
   wanted = @margin + (@span else 0)
   min(wanted, @gap() else wanted)
+}
+
+// A boundary's gap starts at the least that's allowed, and may be on either side of the row's.
+fn Row.own_gap(self, boundary: Int) -> Int? {
+  @own_vetoes[boundary].map(extra => max(@margin + 1, @preference_gap()) + extra)
 }
 
 fn Row.score(self, merit: Int) -> Amount {
@@ -40,7 +52,12 @@ fn Row.score(self, merit: Int) -> Amount {
 
 fn lead(row: Row, boundary: Int) -> Int { row.merit - row.needs(boundary) }
 fn agrees(row: Row, advantage: Int) -> Bool { advantage + row.margin >= 0 }
-fn vetoes(row: Row, advantage: Int) -> Bool { row.gap() is some(gap) and advantage + gap <= 0 }
+
+// `side` is 1 for the item's vote, and -1 for the profile's, which never uses the boundary's gap.
+fn vetoes(row: Row, boundary: Int, side: Int) -> Bool {
+  applied = if side == 1 and row.own_gap(boundary) is some(own) { own } else { row.gap() }
+  applied is some(gap) and side * lead(row, boundary) + gap <= 0
+}
 
 // How much of its weight a row gives. Spans are at most 3, so that's a whole number of sixths.
 fn sixths(row: Row, advantage: Int) -> Int {
@@ -53,18 +70,19 @@ fn sixths(row: Row, advantage: Int) -> Int {
 fn outranks(rows: [Row], boundary: Int, side: Int, part: Int, whole: Int) -> Bool {
   given = rows.sum(row => row.weight * sixths(row, side * lead(row, boundary)))
   given * whole >= 6 * rows.sum(row => row.weight) * part
-    and not rows.any(row => vetoes(row, side * lead(row, boundary)))
+    and not rows.any(row => vetoes(row, boundary, side))
 }
 
 // Returns the cautious and generous ranks at the level part/whole.
 fn model_ranks(case: Case, part: Int, whole: Int) -> (Int, Int) {
   rows = case.rows()
-  var cautious = 0, generous: Int = case.boundary_count
+  var cautious = 0, generous: Int = case.boundary_count, is_blocked = false
   for boundary in 0..Int(case.boundary_count) {
     clears = outranks(rows, boundary, 1, part, whole)
     is_beaten = outranks(rows, boundary, -1, part, whole) and not clears
-    is_vetoed = rows.any(row => vetoes(row, lead(row, boundary)))
-    if clears { cautious = boundary + 1 }
+    is_vetoed = rows.any(row => vetoes(row, boundary, 1))
+    if is_vetoed { is_blocked = true }
+    if clears and not is_blocked { cautious = boundary + 1 }
     if is_beaten or is_vetoed { generous = min(generous, boundary) }
   }
 
@@ -87,9 +105,22 @@ fn Case.scheme(self, level: Share) -> Scheme {
   boundaries = List.filled_by(@boundary_count, at => Boundary {
     category: "above {at}",
     profile: rows.map(row => row.score(row.needs(at))),
+    veto_gaps: own_gaps(rows, at),
   })
 
   Scheme(criteria, "lowest", boundaries, level)
+}
+
+// These are listed backward, since a caller needn't follow the order of the criteria.
+fn own_gaps(rows: [Row], boundary: Int) -> List<VetoGap> {
+  var gaps = List<VetoGap>()
+  for at, row in reverse rows {
+    if row.own_gap(boundary) is some(gap) {
+      gaps.push(VetoGap { criterion: "{at}", gap: Amount(gap) })
+    }
+  }
+
+  gaps
 }
 
 fn Case.scores(self) -> List<Amount> { @rows().map(row => row.score(row.merit)) }
@@ -117,7 +148,7 @@ test "the votes match the model" (case: Case) {
     for (vote, side) in [(comparison.item, 1), (comparison.profile, -1)] {
       expect vote.in_favor == names_where(rows, row => agrees(row, side * lead(row, at)))
       expect vote.against == names_where(rows, row => sixths(row, side * lead(row, at)) == 0)
-      expect vote.vetoes == names_where(rows, row => vetoes(row, side * lead(row, at)))
+      expect vote.vetoes == names_where(rows, row => vetoes(row, at, side))
 
       var partials = List<PartialSupport>()
       for index, row in rows {
@@ -172,6 +203,25 @@ test "widening a preference gap never lowers the cautious category" (
 ) {
   wider = Case { ..case, first: Row { ..case.first, span: max(case.first.span else 0, span) } }
   expect wider.grade(Share(level, 12)).cautious.rank >= case.grade(Share(level, 12)).cautious.rank
+}
+
+test "a smaller or added veto gap at a boundary never raises a category" (
+  case: Case,
+  level: Twelfths,
+  extra: Small,
+) {
+  rows = case.rows()
+  before = case.grade(Share(level, 12))
+  for at in 0..Int(case.boundary_count) {
+    var stricter = Case { ..case, first: rows[0], rest: rows[1..], has_own_gaps: true }
+    stricter.first.own_vetoes[at] = extra
+    applied = rows[0].own_gap(at) else rows[0].gap()
+    if applied is some(gap) and stricter.first.own_gap(at) is some(own) and own > gap { continue }
+
+    after = stricter.grade(Share(level, 12))
+    expect after.cautious.rank <= before.cautious.rank
+    expect after.generous.rank <= before.generous.rank
+  }
 }
 
 test "grading other items first changes nothing" (
