@@ -16,7 +16,7 @@ cat > src/main.stet << 'END'
 must not panic
 must terminate
 
-import committee/outranking { Amount, Boundary, Criterion, Scheme, Share }
+import committee/outranking { Amount, Boundary, Criterion, Scheme, Share, VetoGap }
 
 // Calls every function and prints every refusal, with numbers that could be anything.
 fn use_everything(numbers: [Int]) {
@@ -27,7 +27,8 @@ fn use_everything(numbers: [Int]) {
     weight,
     preference_gap: amounts.last(),
   })
-  approved = Boundary { category: "approved", profile: amounts }
+  veto_gaps = amounts.map(gap => VetoGap { criterion: "{gap}", gap })
+  approved = Boundary { category: "approved", profile: amounts, veto_gaps }
   scheme = Scheme.new(criteria, "rejected", [approved], Share.new(part, whole))
   grade = scheme.grade(amounts.reversed())
 
