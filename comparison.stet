@@ -1,5 +1,6 @@
 // How an item stands against one boundary, and the categories that follow from all of them.
 
+import ./rules
 import ./share { Share }
 import ./vote { Vote }
 
@@ -34,8 +35,9 @@ pub fn generous_rank(comparisons: [Comparison], level: Share) -> Size {
     else comparisons.size
 }
 
-// From each boundary to any higher one, the item's vote can only weaken, and the profile's can only
-// strengthen.
+// From each boundary to any higher one, the item's agreement can only fall, and the profile's vote
+// can only strengthen. The item's vetoes are in no order, since each boundary can have its own
+// gaps.
 pub spec fn are_in_order(comparisons: [Comparison]) -> Bool {
   every upper in 0..comparisons.size {
     every lower in 0..upper { is_below(comparisons[lower], comparisons[upper]) }
@@ -43,5 +45,6 @@ pub spec fn are_in_order(comparisons: [Comparison]) -> Bool {
 }
 
 pub spec fn is_below(lower: Comparison, upper: Comparison) -> Bool {
-  lower.item.is_no_weaker(upper.item) and upper.profile.is_no_weaker(lower.profile)
+  not rules.is_below(lower.item.agreement, upper.item.agreement)
+    and upper.profile.is_no_weaker(lower.profile)
 }

@@ -50,12 +50,13 @@ proof fn finding_a_fraction(
 proof fn stated_weight_is_given(
   held: Vote,
   criteria: [Criterion],
+  own: [VetoGap],
   a: [Amount],
   b: [Amount],
   count: Size,
 ) {
   require rules.are_sound(criteria), have_distinct_names(criteria)
-  require held.is_true_of(criteria, a, b), count <= criteria.size
+  require held.is_true_of(criteria, own, a, b), count <= criteria.size
 
   spec stated = stated_weight(held, criteria, count)
   spec given = rules.given_weight(criteria, a, b, count)
@@ -63,7 +64,7 @@ proof fn stated_weight_is_given(
 
   if count > 0 {
     last = count - 1
-    stated_weight_is_given(held, criteria, a, b, last)
+    stated_weight_is_given(held, criteria, own, a, b, last)
     finding_a_name(criteria, a, b, criteria.size, last)
     finding_a_fraction(held.partly_in_favor, criteria, a, b, criteria.size, last)
 

@@ -2,7 +2,7 @@
 
 import ./criterion { Amount, Criterion }
 import ./rules { Fraction }
-import ./scheme { Boundary }
+import ./scheme { Boundary, VetoGap }
 import ./share { Share }
 
 // Raising one side of a vote, lowering the other and widening the gaps can only help it pass.
@@ -13,6 +13,7 @@ pub proof fn wider_lead(
   wider: [Criterion],
   higher_a: [Amount],
   lower_b: [Amount],
+  own: [VetoGap],
 ) {
   require rules.are_sound(criteria), rules.widens(wider, criteria)
   require rules.dominates(criteria, higher_a, a), rules.dominates(criteria, b, lower_b)
@@ -20,15 +21,19 @@ pub proof fn wider_lead(
   spec less = rules.given_weight(criteria, a, b, criteria.size)
   spec more = rules.given_weight(wider, higher_a, lower_b, criteria.size)
   claim less.is_at_most(more)
-  claim if rules.is_vetoed(wider, higher_a, lower_b) { rules.is_vetoed(criteria, a, b) }
+  claim if rules.is_vetoed(wider, own, higher_a, lower_b) { rules.is_vetoed(criteria, own, a, b) }
   claim every level: Share {
-    if rules.outranks(criteria, a, b, level) { rules.outranks(wider, higher_a, lower_b, level) }
+    if rules.has_the_weight(criteria, a, b, level) {
+      rules.has_the_weight(wider, higher_a, lower_b, level)
+    }
   }
 
   more_is_given(criteria, a, b, wider, higher_a, lower_b, criteria.size)
-  prove if rules.is_vetoed(wider, higher_a, lower_b) { rules.is_vetoed(criteria, a, b) }
+  prove if rules.is_vetoed(wider, own, higher_a, lower_b) { rules.is_vetoed(criteria, own, a, b) }
   prove every level: Share {
-    if rules.outranks(criteria, a, b, level) { rules.outranks(wider, higher_a, lower_b, level) }
+    if rules.has_the_weight(criteria, a, b, level) {
+      rules.has_the_weight(wider, higher_a, lower_b, level)
+    }
   }
 }
 

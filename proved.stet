@@ -8,7 +8,7 @@ import ./criterion { Amount, Criterion }
 import ./grade
 import ./ordering
 import ./rules { Fraction }
-import ./scheme { Scheme }
+import ./scheme { Scheme, VetoGap }
 import ./share { Share }
 import ./vote { PartialSupport, Vote }
 
@@ -16,7 +16,11 @@ import ./vote { PartialSupport, Vote }
 // weights, the level and the other scores are.
 pub proof fn a_veto_blocks(scheme: Scheme, scores: [Amount], boundary: Size, at: Size) {
   require scores.size == scheme.criteria.size, boundary < scheme.boundaries.size
-  require rules.vetoes(scheme.criteria, scores, scheme.boundaries[boundary].profile, at)
+
+  spec edge = scheme.boundaries[boundary]
+
+  require rules.vetoes(scheme.criteria, edge.veto_gaps, scores, edge.profile, at)
+
   claim scheme.grade(scores).cautious.rank <= boundary
   claim scheme.grade(scores).generous.rank <= boundary
 }
@@ -34,9 +38,9 @@ pub proof fn improving_never_lowers(scheme: Scheme, before: [Amount], after: [Am
         rules.stops(scheme, before, scheme.level, at)
       })
   } by {
-    criteria = scheme.criteria
-    ordering.wider_lead(criteria, before, boundary.profile, criteria, after, boundary.profile)
-    ordering.wider_lead(criteria, boundary.profile, after, criteria, boundary.profile, before)
+    (criteria, profile) = (scheme.criteria, boundary.profile)
+    ordering.wider_lead(criteria, before, profile, criteria, after, profile, boundary.veto_gaps)
+    ordering.wider_lead(criteria, profile, after, criteria, profile, before, [])
   }
 }
 
@@ -51,8 +55,8 @@ pub proof fn widening_never_lowers_cautious(scheme: Scheme, wider: Scheme, score
       rules.clears(wider, scores, wider.level, at)
     }
   } by {
-    profile = boundary.profile
-    ordering.wider_lead(scheme.criteria, scores, profile, wider.criteria, scores, profile)
+    (profile, own) = (boundary.profile, boundary.veto_gaps)
+    ordering.wider_lead(scheme.criteria, scores, profile, wider.criteria, scores, profile, own)
   }
 }
 
@@ -61,13 +65,15 @@ pub proof fn generous_is_never_lower(scheme: Scheme, scores: [Amount]) {
   claim scheme.grade(scores).generous.rank >= scheme.grade(scores).cautious.rank
 }
 
-// The code stops at the first boundary that isn't cleared. That never skips a higher one that is.
+// The code stops at the first boundary that isn't cleared. That skips a higher one that is only if
+// a veto lies below it.
 pub proof fn cautious_is_above_just_the_cleared(scheme: Scheme, scores: [Amount], boundary: Size) {
   require scores.size == scheme.criteria.size, boundary < scheme.boundaries.size
   claim (scheme.grade(scores).cautious.rank > boundary)
-    == rules.clears(scheme, scores, scheme.level, boundary)
+    == (rules.clears(scheme, scores, scheme.level, boundary)
+      and every lower in 0..boundary { not rules.is_vetoed_at(scheme, scores, lower) })
 
-  clearing_reaches_down(scheme, scores, boundary)
+  weight_reaches_down(scheme, scores, boundary)
 }
 
 // Nobody who is as good as a profile on every criterion is denied its category.
@@ -77,7 +83,10 @@ pub proof fn meeting_a_profile_is_enough(scheme: Scheme, scores: [Amount], bound
   claim scheme.grade(scores).cautious.rank > boundary
 
   unanimous(scheme.criteria, scores, scheme.boundaries[boundary].profile, scheme.criteria.size)
-  clearing_reaches_down(scheme, scores, boundary)
+  weight_reaches_down(scheme, scores, boundary)
+  prove every lower in 0..=boundary { not rules.is_vetoed_at(scheme, scores, lower) } by {
+    ordering.profiles_rise(scheme.criteria, scheme.boundaries, lower, boundary)
+  }
 }
 
 // Nobody who has every criterion against them gets a profile's category, even generously.
@@ -95,10 +104,16 @@ pub proof fn failing_everywhere_is_never_enough(scheme: Scheme, scores: [Amount]
   prove rules.stops(scheme, scores, scheme.level, boundary)
 }
 
-// Neighboring profiles may be equal, and then nobody lands in the category between them.
+// Neighboring profiles may be equal. If the same veto gaps apply at both, nobody lands in the
+// category between them.
 pub proof fn nobody_lands_between_equal_profiles(scheme: Scheme, scores: [Amount], upper: Size) {
   require scores.size == scheme.criteria.size, 0 < upper < scheme.boundaries.size
   require scheme.boundaries[upper].profile == scheme.boundaries[upper - 1].profile
+  require every criterion in scheme.criteria {
+    rules.veto_gap(criterion, scheme.boundaries[upper].veto_gaps)
+      == rules.veto_gap(criterion, scheme.boundaries[upper - 1].veto_gaps)
+  }
+
   claim scheme.grade(scores).cautious.rank != upper
   claim scheme.grade(scores).generous.rank != upper
 }
@@ -113,8 +128,7 @@ pub proof fn outcomes_are_true(
 ) {
   require scheme.explains(comparisons, scores), at < comparisons.size
   claim (comparisons[at].outcome(level) == :cleared) == rules.clears(scheme, scores, level, at)
-  claim (comparisons[at].outcome(level) == :vetoed)
-    == rules.is_vetoed(scheme.criteria, scores, scheme.boundaries[at].profile)
+  claim (comparisons[at].outcome(level) == :vetoed) == rules.is_vetoed_at(scheme, scores, at)
   claim (comparisons[at].outcome(level) is :fell_short | :vetoed)
     == rules.stops(scheme, scores, level, at)
 }
@@ -123,11 +137,12 @@ pub proof fn outcomes_are_true(
 pub proof fn each_criterion_is_on_one_side(
   scheme: Scheme,
   held: Vote,
+  own: [VetoGap],
   a: [Amount],
   b: [Amount],
   at: Size,
 ) {
-  require held.is_true_of(scheme.criteria, a, b), at < scheme.criteria.size
+  require held.is_true_of(scheme.criteria, own, a, b), at < scheme.criteria.size
 
   spec name = scheme.criteria[at].name
   spec is_partly = held.partly_in_favor.any(partial => partial.name == name)
@@ -138,14 +153,20 @@ pub proof fn each_criterion_is_on_one_side(
 }
 
 // Someone who has only a vote and the weights can work out its agreement exactly.
-pub proof fn the_explanation_adds_up(scheme: Scheme, held: Vote, a: [Amount], b: [Amount]) {
-  require held.is_true_of(scheme.criteria, a, b)
+pub proof fn the_explanation_adds_up(
+  scheme: Scheme,
+  held: Vote,
+  own: [VetoGap],
+  a: [Amount],
+  b: [Amount],
+) {
+  require held.is_true_of(scheme.criteria, own, a, b)
 
   spec stated = stated_weight(held, scheme.criteria, scheme.criteria.size)
   claim stated.part * held.agreement.whole
     == held.agreement.part * rules.total_weight(scheme.criteria) * stated.whole
 
-  stated_weight_is_given(held, scheme.criteria, a, b, scheme.criteria.size)
+  stated_weight_is_given(held, scheme.criteria, own, a, b, scheme.criteria.size)
 }
 
 // The weight that a vote says the first `count` criteria gave.
@@ -189,22 +210,21 @@ pub proof fn equal_fractions_are_equal_shares(a: Share, b: Share) {
   if a.part * b.whole == b.part * a.whole { share.lowest_terms_are_unique(a, b) }
 }
 
-proof fn clearing_reaches_down(scheme: Scheme, scores: [Amount], boundary: Size) {
+proof fn weight_reaches_down(scheme: Scheme, scores: [Amount], boundary: Size) {
   require scores.size == scheme.criteria.size, boundary < scheme.boundaries.size
-  claim if rules.clears(scheme, scores, scheme.level, boundary) {
-    every lower in 0..boundary { rules.clears(scheme, scores, scheme.level, lower) }
+
+  spec criteria = scheme.criteria
+  spec high = scheme.boundaries[boundary].profile
+  claim if rules.has_the_weight(criteria, scores, high, scheme.level) {
+    every lower in 0..boundary {
+      rules.has_the_weight(criteria, scores, scheme.boundaries[lower].profile, scheme.level)
+    }
   }
 
   if boundary > 0 {
-    ordering.wider_lead(
-      scheme.criteria,
-      scores,
-      scheme.boundaries[boundary].profile,
-      scheme.criteria,
-      scores,
-      scheme.boundaries[boundary - 1].profile,
-    )
-    clearing_reaches_down(scheme, scores, boundary - 1)
+    low = scheme.boundaries[boundary - 1].profile
+    ordering.wider_lead(criteria, scores, high, criteria, scores, low, [])
+    weight_reaches_down(scheme, scores, boundary - 1)
   }
 }
 

@@ -40,14 +40,32 @@ pub spec fn objects(criteria: [Criterion], a: [Amount], b: [Amount], at: Int) ->
   not agrees(criteria, a, b, at) and not partly_agrees(criteria, a, b, at)
 }
 
-pub spec fn vetoes(criteria: [Criterion], a: [Amount], b: [Amount], at: Int) -> Bool {
+// The gap that a boundary gives for this name, if any.
+pub spec fn own_gap(own: [VetoGap], name: Text) -> Amount? {
+  found = own.first_where(each => each.criterion == name) else return none
+  found.gap
+}
+
+// The veto gap that applies to a criterion. Here and below, `own` is the boundary's own gaps in an
+// item's vote, and is empty in a profile's.
+pub spec fn veto_gap(criterion: Criterion, own: [VetoGap]) -> Amount? {
+  if own_gap(own, criterion.name) is some(gap) { gap } else { criterion.veto_gap }
+}
+
+pub spec fn vetoes(
+  criteria: [Criterion],
+  own: [VetoGap],
+  a: [Amount],
+  b: [Amount],
+  at: Int,
+) -> Bool {
   is_scored(criteria, a, b, at)
-    and criteria[at].veto_gap is some(gap)
+    and veto_gap(criteria[at], own) is some(gap)
     and worse_by(criteria[at], a[at], b[at]) >= gap.units
 }
 
-pub spec fn is_vetoed(criteria: [Criterion], a: [Amount], b: [Amount]) -> Bool {
-  any at in 0..criteria.size { vetoes(criteria, a, b, at) }
+pub spec fn is_vetoed(criteria: [Criterion], own: [VetoGap], a: [Amount], b: [Amount]) -> Bool {
+  any at in 0..criteria.size { vetoes(criteria, own, a, b, at) }
 }
 
 // The largest whole that a share can have. It's a constant because a program that imports the
@@ -96,11 +114,20 @@ pub spec fn given_weight(criteria: [Criterion], a: [Amount], b: [Amount], count:
   add_weighted(before, criteria[last].weight.units, support(criteria, a, b, last))
 }
 
-// The weight given to "`a` is at least as good as `b`" reaches the level, and nothing vetoes.
-pub spec fn outranks(criteria: [Criterion], a: [Amount], b: [Amount], level: Share) -> Bool {
+// The weight given to "`a` is at least as good as `b`" reaches the level.
+pub spec fn has_the_weight(criteria: [Criterion], a: [Amount], b: [Amount], level: Share) -> Bool {
   given = given_weight(criteria, a, b, criteria.size)
   given.part * level.whole >= level.part * total_weight(criteria) * given.whole
-    and not is_vetoed(criteria, a, b)
+}
+
+pub spec fn outranks(
+  criteria: [Criterion],
+  own: [VetoGap],
+  a: [Amount],
+  b: [Amount],
+  level: Share,
+) -> Bool {
+  has_the_weight(criteria, a, b, level) and not is_vetoed(criteria, own, a, b)
 }
 
 // The names, in order, of the criteria whose positions match.
@@ -113,9 +140,20 @@ pub spec fn names(criteria: [Criterion], count: Int, matches: fn(Int) -> Bool) -
 pub spec fn is_sound(criterion: Criterion) -> Bool {
   criterion.weight >= 0
     and 0 <= criterion.margin.units <= preference_gap(criterion)
-    and if criterion.veto_gap is some(gap) {
-      gap > criterion.margin and gap.units >= preference_gap(criterion)
+    and if criterion.veto_gap is some(gap) { allows_veto_gap(criterion, gap) }
+}
+
+pub spec fn allows_veto_gap(criterion: Criterion, gap: Amount) -> Bool {
+  gap > criterion.margin and gap.units >= preference_gap(criterion)
+}
+
+// Each of a boundary's own gaps is for a different criterion, and within that criterion's limits.
+pub spec fn are_sound_gaps(criteria: [Criterion], own: [VetoGap]) -> Bool {
+  are_distinct(own.map(each => each.criterion)) and every each in own {
+    any criterion in criteria {
+      criterion.name == each.criterion and allows_veto_gap(criterion, each.gap)
     }
+  }
 }
 
 pub spec fn are_sound(criteria: [Criterion]) -> Bool {
@@ -182,8 +220,13 @@ pub spec fn are_ordered(criteria: [Criterion], boundaries: [Boundary]) -> Bool {
 }
 
 pub spec fn clears(scheme: Scheme, scores: [Amount], level: Share, boundary: Int) -> Bool {
-  0 <= boundary < scheme.boundaries.size
-    and outranks(scheme.criteria, scores, scheme.boundaries[boundary].profile, level)
+  edge = scheme.boundaries.get(boundary) else return false
+  outranks(scheme.criteria, edge.veto_gaps, scores, edge.profile, level)
+}
+
+pub spec fn is_vetoed_at(scheme: Scheme, scores: [Amount], boundary: Int) -> Bool {
+  edge = scheme.boundaries.get(boundary) else return false
+  is_vetoed(scheme.criteria, edge.veto_gaps, scores, edge.profile)
 }
 
 // A boundary stops the generous category if it vetoes the item, or if its profile outranks the item
@@ -191,9 +234,9 @@ pub spec fn clears(scheme: Scheme, scores: [Amount], level: Share, boundary: Int
 pub spec fn stops(scheme: Scheme, scores: [Amount], level: Share, boundary: Int) -> Bool {
   if not (0 <= boundary < scheme.boundaries.size) { return false }
   profile = scheme.boundaries[boundary].profile
-  is_vetoed(scheme.criteria, scores, profile)
-    or (outranks(scheme.criteria, profile, scores, level)
-      and not outranks(scheme.criteria, scores, profile, level))
+  is_vetoed_at(scheme, scores, boundary)
+    or (outranks(scheme.criteria, [], profile, scores, level)
+      and not clears(scheme, scores, level, boundary))
 }
 
 pub spec fn is_cautious_rank(scheme: Scheme, scores: [Amount], level: Share, rank: Int) -> Bool {
@@ -259,6 +302,21 @@ pub spec fn has_fault(
       boundaries[upper].category == category
         and is_worse_on(criteria, boundaries[upper].profile, boundaries[upper - 1].profile, name)
     }
+    :boundary_veto_within_margin(_, _)
+      | :boundary_veto_below_preference(_, _)
+      | :unknown_criterion(_, _)
+      | :repeated_veto_gap(_, _) => has_gap_fault(criteria, boundaries, fault)
+    :zero_level => level.part == 0
+  }
+}
+
+// The same, for a fault in a boundary's own veto gaps.
+pub spec fn has_gap_fault(
+  criteria: [Criterion],
+  boundaries: [Boundary],
+  fault: InvalidScheme,
+) -> Bool {
+  match fault {
     :boundary_veto_within_margin(category, name) => any each in criteria {
       each.name == name and gives_a_gap(boundaries, category, name, gap => gap <= each.margin)
     }
@@ -272,7 +330,7 @@ pub spec fn has_fault(
     :repeated_veto_gap(category, name) => any each in boundaries {
       each.category == category and is_repeated(each.veto_gaps.map(own => own.criterion), name)
     }
-    :zero_level => level.part == 0
+    else => false
   }
 }
 

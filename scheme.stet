@@ -40,7 +40,9 @@ pub type Scheme {
   claim rules.are_distinct(@criteria.map(criterion => criterion.name))
   claim are_exact(@points, @criteria)
   claim @own_gaps.size == @boundaries.size
-  claim every gaps in @own_gaps { gaps.size == 0 or gaps.size == @criteria.size }
+  claim every at, boundary in @boundaries {
+    vote.are_placed(@own_gaps[at], @criteria, boundary.veto_gaps)
+  }
   claim @level.part > 0
   claim @categories.size == @boundaries.size + 1
   claim every rank, category in @categories { category.rank == rank }
@@ -112,6 +114,7 @@ pub fn Scheme.new(
       and rules.are_ordered(old criteria, old boundaries)
       and rules.are_distinct((old criteria).map(criterion => criterion.name))
       and rules.are_distinct([old lowest] + (old boundaries).map(boundary => boundary.category))
+      and (every each in old boundaries { rules.are_sound_gaps(old criteria, each.veto_gaps) })
       and level.part > 0)
   claim if succeeds {
     result.criteria == old criteria
@@ -209,18 +212,25 @@ fn compare(
   boundary: Boundary,
   own_gaps: [Amount?],
 ) -> Comparison {
-  require own_gaps.is_empty() or own_gaps.size == criteria.size
   require scores.size == criteria.size, boundary.profile.size == criteria.size
   proved require rules.are_sound(criteria), are_exact(points, criteria)
+  proved require vote.are_placed(own_gaps, criteria, boundary.veto_gaps)
   claim result.category == boundary.category
-  claim result.item.is_true_of(criteria, scores, boundary.profile)
-  claim result.profile.is_true_of(criteria, boundary.profile, scores)
+  claim result.item.is_true_of(criteria, boundary.veto_gaps, scores, boundary.profile)
+  claim result.profile.is_true_of(criteria, [], boundary.profile, scores)
 
   // The profile's vote keeps the criteria's gaps. A smaller one would veto the profile sooner, so a
   // stricter boundary would help the item.
   Comparison {
     category: boundary.category,
-    item: vote.hold(criteria, points, scores, boundary.profile, own_gaps),
+    item: vote.hold(
+      criteria,
+      points,
+      scores,
+      boundary.profile,
+      own_gaps,
+      proof_only(boundary.veto_gaps),
+    ),
     profile: vote.hold(criteria, points, boundary.profile, scores),
   }
 }
@@ -275,6 +285,14 @@ fn check_profiles(criteria: [Criterion], boundaries: [Boundary]) fails InvalidSc
 // Checks each boundary's own veto gaps, and puts them in the order of the criteria.
 fn place_all_gaps(criteria: [Criterion], boundaries: [Boundary]) -> List<List<Amount?>>
     fails InvalidScheme {
+  proved require rules.are_distinct(criteria.map(criterion => criterion.name))
+  claim succeeds == every each in boundaries { rules.are_sound_gaps(criteria, each.veto_gaps) }
+  claim if fails fault { rules.has_gap_fault(criteria, boundaries, fault) }
+  claim if succeeds {
+    result.size == boundaries.size
+      and every at, each in boundaries { vote.are_placed(result[at], criteria, each.veto_gaps) }
+  }
+
   // Most schemes have no use for an index of their criteria.
   if boundaries.all(each => each.veto_gaps.is_empty()) { return List.filled(boundaries.size, []) }
 
@@ -289,13 +307,23 @@ fn place_gaps(
   positions: Map<Text, Size>,
   boundary: Boundary,
 ) -> List<Amount?> fails InvalidScheme {
-  proved require every _, at in positions { at < criteria.size }
+  proved require every name, at in positions { at < criteria.size and criteria[at].name == name }
+  proved require every at, criterion in criteria { positions.get(criterion.name) == at }
+  claim succeeds == rules.are_sound_gaps(criteria, boundary.veto_gaps)
+  claim if fails fault { rules.has_gap_fault(criteria, [boundary], fault) }
+  claim if succeeds { vote.are_placed(result, criteria, boundary.veto_gaps) }
 
   if boundary.veto_gaps.is_empty() { return [] }
 
   category = boundary.category
   var placed: List<Amount?> = List.filled(criteria.size, none)
-  for own in boundary.veto_gaps {
+  for done, own in boundary.veto_gaps {
+    invariant placed.size == criteria.size
+    invariant rules.are_sound_gaps(criteria, boundary.veto_gaps[..done])
+    invariant every at, criterion in criteria {
+      placed[at] == rules.own_gap(boundary.veto_gaps[..done], criterion.name)
+    }
+
     name = own.criterion
     at = positions.get(name) else fail :unknown_criterion(category, name)
     if placed[at] is not none { fail :repeated_veto_gap(category, name) }
@@ -343,8 +371,8 @@ pub spec fn Scheme.are_categories(
 pub spec fn Scheme.explains(self, comparisons: [Comparison], scores: [Amount]) -> Bool {
   comparisons.size == @boundaries.size and every at, boundary in @boundaries {
     comparisons[at].category == boundary.category
-      and comparisons[at].item.is_true_of(@criteria, scores, boundary.profile)
-      and comparisons[at].profile.is_true_of(@criteria, boundary.profile, scores)
+      and comparisons[at].item.is_true_of(@criteria, boundary.veto_gaps, scores, boundary.profile)
+      and comparisons[at].profile.is_true_of(@criteria, [], boundary.profile, scores)
   }
 }
 
@@ -362,11 +390,11 @@ proof fn ranks_by_the_rules(
     (each.outcome(level) == :cleared) == rules.clears(scheme, scores, level, at)
       and (each.outcome(level) is :fell_short | :vetoed) == rules.stops(scheme, scores, level, at)
   } by {
-    profile = scheme.boundaries[at].profile
-    vote.passes_by_the_rules(each.item, scheme.criteria, scores, profile, level)
+    (profile, own) = (scheme.boundaries[at].profile, scheme.boundaries[at].veto_gaps)
+    vote.passes_by_the_rules(each.item, scheme.criteria, own, scores, profile, level)
 
     // Whether the item fell short depends on the profile's vote too.
-    vote.passes_by_the_rules(each.profile, scheme.criteria, profile, scores, level)
+    vote.passes_by_the_rules(each.profile, scheme.criteria, [], profile, scores, level)
   }
 }
 
@@ -380,8 +408,21 @@ proof fn comparisons_are_in_order(scheme: Scheme, scores: [Amount], comparisons:
   } by {
     (below, above) = (comparisons[lower], comparisons[upper])
     (low, high) = (scheme.boundaries[lower].profile, scheme.boundaries[upper].profile)
+    (low_own, high_own) = (scheme.boundaries[lower].veto_gaps, scheme.boundaries[upper].veto_gaps)
     ordering.profiles_rise(criteria, scheme.boundaries, lower, upper)
-    vote.wider_lead_is_no_weaker(criteria, above.item, scores, high, below.item, scores, low)
-    vote.wider_lead_is_no_weaker(criteria, below.profile, low, scores, above.profile, high, scores)
+    vote.wider_lead_is_no_weaker(
+      criteria, above.item, high_own, scores, high, below.item, low_own, scores, low,
+    )
+    vote.wider_lead_is_no_weaker(
+      criteria,
+      below.profile,
+      [],
+      low,
+      scores,
+      above.profile,
+      [],
+      high,
+      scores,
+    )
   }
 }

@@ -6,6 +6,7 @@ import ./criterion { Amount, Criterion }
 import ./ordering
 import ./points { are_exact }
 import ./rules { Fraction }
+import ./scheme { VetoGap }
 import ./share { Share }
 
 // Each criterion is named in just one of `in_favor`, `partly_in_favor` and `against`, in the order
@@ -40,18 +41,20 @@ internal fn Vote.highest_level(self) -> Share {
 }
 
 // Votes on "`scores` is at least as good as `reference`". `own_gaps` has a boundary's own veto gaps
-// in the order of the criteria, or is empty if there are none.
+// in the order of the criteria, or is empty if there are none. `own` is the same gaps by name,
+// which is how the rules have them.
 pub fn hold(
   criteria: [Criterion],
   points: [Int],
   scores: [Amount],
   reference: [Amount],
   own_gaps: [Amount?] = [],
+  own: ProofOnly<List<VetoGap>> = no_gaps(),
 ) -> Vote {
-  require own_gaps.is_empty() or own_gaps.size == criteria.size
   require scores.size == criteria.size, reference.size == criteria.size
   proved require rules.are_sound(criteria), are_exact(points, criteria)
-  claim result.is_true_of(criteria, scores, reference)
+  proved require are_placed(own_gaps, criteria, own)
+  claim result.is_true_of(criteria, own, scores, reference)
 
   // Whatever the rules say, no criterion is left out or counted twice, and a veto is a vote
   // against.
@@ -79,7 +82,8 @@ pub fn hold(
       == rules.names(criteria, at, i => rules.agrees(criteria, scores, reference, i))
     invariant against
       == rules.names(criteria, at, i => rules.objects(criteria, scores, reference, i))
-    invariant vetoes == rules.names(criteria, at, i => rules.vetoes(criteria, scores, reference, i))
+    invariant vetoes
+      == rules.names(criteria, at, i => rules.vetoes(criteria, own, scores, reference, i))
 
     spec before = given
     total += points[at]
@@ -112,15 +116,32 @@ pub fn hold(
   Vote { agreement, in_favor, partly_in_favor, against, vetoes }
 }
 
+fn no_gaps() -> ProofOnly<List<VetoGap>> { proof_only([]) }
+
+// Whether `placed` has the gaps in `own`, each at the position of a criterion that allows it.
+pub spec fn are_placed(placed: [Amount?], criteria: [Criterion], own: [VetoGap]) -> Bool {
+  if placed.size == 0 { return own.size == 0 }
+  placed.size == criteria.size and every at, criterion in criteria {
+    placed[at] == rules.own_gap(own, criterion.name)
+      and if placed[at] is some(gap) { rules.allows_veto_gap(criterion, gap) }
+  }
+}
+
 // Whether this is the vote that the rules give on "`a` is at least as good as `b`".
-pub spec fn Vote.is_true_of(self, criteria: [Criterion], a: [Amount], b: [Amount]) -> Bool {
+pub spec fn Vote.is_true_of(
+  self,
+  criteria: [Criterion],
+  own: [VetoGap],
+  a: [Amount],
+  b: [Amount],
+) -> Bool {
   given = rules.given_weight(criteria, a, b, criteria.size)
   @agreement.part * rules.total_weight(criteria) * given.whole == given.part * @agreement.whole
     and @in_favor == rules.names(criteria, criteria.size, i => rules.agrees(criteria, a, b, i))
     and are_the_partial_supports(@partly_in_favor, criteria, a, b, criteria.size)
     and @against == rules.names(criteria, criteria.size, i => rules.objects(criteria, a, b, i))
-    and @vetoes == rules.names(criteria, criteria.size, i => rules.vetoes(criteria, a, b, i))
-    and (@vetoes.size > 0) == rules.is_vetoed(criteria, a, b)
+    and @vetoes == rules.names(criteria, criteria.size, i => rules.vetoes(criteria, own, a, b, i))
+    and (@vetoes.size > 0) == rules.is_vetoed(criteria, own, a, b)
 }
 
 // Whether these are the criteria that partly agree, among the first `count`, with their fractions.

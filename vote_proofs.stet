@@ -89,31 +89,37 @@ proof fn reducing_keeps_worth(
 pub proof fn passes_by_the_rules(
   vote: Vote,
   criteria: [Criterion],
+  own: [VetoGap],
   a: [Amount],
   b: [Amount],
   level: Share,
 ) {
-  require rules.are_sound(criteria), vote.is_true_of(criteria, a, b)
-  claim vote.passes(level) == rules.outranks(criteria, a, b, level)
+  require rules.are_sound(criteria), vote.is_true_of(criteria, own, a, b)
+  claim vote.passes(level) == rules.outranks(criteria, own, a, b, level)
 }
 
+// A wider lead has at least as much agreement, but its vetoes only compare under the same gaps.
 pub proof fn wider_lead_is_no_weaker(
   criteria: [Criterion],
   weak: Vote,
+  weak_own: [VetoGap],
   a: [Amount],
   b: [Amount],
   strong: Vote,
+  strong_own: [VetoGap],
   higher_a: [Amount],
   lower_b: [Amount],
 ) {
   require rules.are_sound(criteria)
-  require weak.is_true_of(criteria, a, b), strong.is_true_of(criteria, higher_a, lower_b)
+  require weak.is_true_of(criteria, weak_own, a, b)
+  require strong.is_true_of(criteria, strong_own, higher_a, lower_b)
   require rules.dominates(criteria, higher_a, a), rules.dominates(criteria, b, lower_b)
-  claim strong.is_no_weaker(weak)
+  claim not rules.is_below(strong.agreement, weak.agreement)
+  claim if strong_own == weak_own { strong.is_no_weaker(weak) }
 
   less = rules.given_weight(criteria, a, b, criteria.size)
   more = rules.given_weight(criteria, higher_a, lower_b, criteria.size)
-  ordering.wider_lead(criteria, a, b, criteria, higher_a, lower_b)
+  ordering.wider_lead(criteria, a, b, criteria, higher_a, lower_b, weak_own)
   ordering.order_is_transitive(as_weight(weak.agreement, criteria), less, more)
 }
 
