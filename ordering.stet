@@ -99,6 +99,17 @@ pub proof fn order_is_transitive(low: Fraction, middle: Fraction, high: Fraction
   claim if low.is_at_most(middle) and middle.is_at_most(high) { low.is_at_most(high) }
 }
 
+pub proof fn smaller_gaps_keep_vetoes(
+  criteria: [Criterion],
+  own: [VetoGap],
+  stricter: [VetoGap],
+  a: [Amount],
+  b: [Amount],
+) {
+  require rules.tightens(criteria, stricter, own)
+  claim if rules.is_vetoed(criteria, own, a, b) { rules.is_vetoed(criteria, stricter, a, b) }
+}
+
 // A scheme only compares each profile with the one before it.
 pub proof fn profiles_rise(criteria: [Criterion], boundaries: [Boundary], lower: Int, upper: Int) {
   require rules.are_ordered(criteria, boundaries), 0 <= lower <= upper < boundaries.size

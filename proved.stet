@@ -60,6 +60,37 @@ pub proof fn widening_never_lowers_cautious(scheme: Scheme, wider: Scheme, score
   }
 }
 
+// Any number of boundaries' veto gaps may be added or made smaller at once.
+pub proof fn tightening_never_raises(scheme: Scheme, stricter: Scheme, scores: [Amount]) {
+  require scores.size == scheme.criteria.size, stricter.criteria == scheme.criteria
+  require stricter.boundaries.size == scheme.boundaries.size, stricter.level == scheme.level
+  require every at, boundary in scheme.boundaries {
+    stricter.boundaries[at].profile == boundary.profile
+      and rules.tightens(scheme.criteria, stricter.boundaries[at].veto_gaps, boundary.veto_gaps)
+  }
+
+  claim stricter.grade(scores).cautious.rank <= scheme.grade(scores).cautious.rank
+  claim stricter.grade(scores).generous.rank <= scheme.grade(scores).generous.rank
+
+  prove every at in 0..scheme.boundaries.size {
+    if rules.is_vetoed_at(scheme, scores, at) { rules.is_vetoed_at(stricter, scores, at) }
+  } by {
+    (edge, stricter_edge) = (scheme.boundaries[at], stricter.boundaries[at])
+    ordering.smaller_gaps_keep_vetoes(
+      scheme.criteria, edge.veto_gaps, stricter_edge.veto_gaps, scores, edge.profile,
+    )
+  }
+
+  prove every at in 0..scheme.boundaries.size {
+    (if rules.clears(stricter, scores, scheme.level, at) {
+      rules.clears(scheme, scores, scheme.level, at)
+    })
+      and (if rules.stops(scheme, scores, scheme.level, at) {
+        rules.stops(stricter, scores, scheme.level, at)
+      })
+  }
+}
+
 pub proof fn generous_is_never_lower(scheme: Scheme, scores: [Amount]) {
   require scores.size == scheme.criteria.size
   claim scheme.grade(scores).generous.rank >= scheme.grade(scores).cautious.rank
@@ -74,6 +105,28 @@ pub proof fn cautious_is_above_just_the_cleared(scheme: Scheme, scores: [Amount]
       and every lower in 0..boundary { not rules.is_vetoed_at(scheme, scores, lower) })
 
   weight_reaches_down(scheme, scores, boundary)
+}
+
+// If no boundary is stricter than one above it, no cleared boundary is ever skipped. That includes
+// every scheme whose boundaries have no gaps of their own.
+pub proof fn cautious_is_the_highest_cleared(scheme: Scheme, scores: [Amount], boundary: Size) {
+  require scores.size == scheme.criteria.size, boundary < scheme.boundaries.size
+
+  spec edge = scheme.boundaries[boundary]
+
+  require every lower in scheme.boundaries[..boundary] {
+    rules.tightens(scheme.criteria, edge.veto_gaps, lower.veto_gaps)
+  }
+
+  claim (scheme.grade(scores).cautious.rank > boundary)
+    == rules.clears(scheme, scores, scheme.level, boundary)
+
+  weight_reaches_down(scheme, scores, boundary)
+  prove every lower in 0..boundary {
+    if rules.is_vetoed_at(scheme, scores, lower) { rules.is_vetoed_at(scheme, scores, boundary) }
+  } by {
+    ordering.profiles_rise(scheme.criteria, scheme.boundaries, lower, boundary)
+  }
 }
 
 // Nobody who is as good as a profile on every criterion is denied its category.

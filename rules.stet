@@ -212,6 +212,15 @@ pub spec fn widens(wider: [Criterion], criteria: [Criterion]) -> Bool {
   }
 }
 
+// Whether each veto gap that applies under `own` is still there under `stricter`, and no larger.
+pub spec fn tightens(criteria: [Criterion], stricter: [VetoGap], own: [VetoGap]) -> Bool {
+  every criterion in criteria {
+    if veto_gap(criterion, own) is some(gap) {
+      veto_gap(criterion, stricter) is some(smaller) and smaller <= gap
+    }
+  }
+}
+
 pub spec fn are_ordered(criteria: [Criterion], boundaries: [Boundary]) -> Bool {
   (every boundary in boundaries { boundary.profile.size == criteria.size })
     and every upper in 1..boundaries.size {
