@@ -55,11 +55,18 @@ demo/main.stet is a longer program, which explains each of its grades.
 | `better` | `:higher`, which is the default, or `:lower`. |
 | `margin` | A score that's worse by no more than this still agrees in full. The default is 0. |
 | `preference_gap` | A score that's past the margin gets part of the weight, until it's worse by this much and gets none. It can be anything from the margin to the veto gap. By default there's none, which is like one equal to the margin. |
-| `veto_gap` | A score that's worse by this much or more vetoes. It has to exceed the margin. By default there's no veto. |
+| `veto_gap` | A score that's worse by this much or more vetoes. It has to exceed the margin. By default there's no veto. A boundary can give its own, as below. |
 
 Between the margin and the preference gap, a criterion gives (preference gap − shortfall) /
 (preference gap − margin) of its weight. With `preference_gap: 10` on cost above, a cost of 122 gets
 all of cost's weight at "approved", 124 gets 3/4 of it, and 130 gets none. A veto is all or nothing.
+
+A boundary can have its own `veto_gaps`, each a `VetoGap` that names a criterion. By default it has
+none. With `veto_gaps: [VetoGap { criterion: "safety", gap: 10 }]` on "preferred" above, a safety of
+75 or less is vetoed there, while "approved" still vetoes at 40 or less. In the item's vote at that
+boundary, the gap takes the place of the criterion's. It may be smaller or larger, and the criterion
+needn't have one, but it has to exceed the criterion's margin, and can't be below its preference gap.
+The profile's vote always uses the criterion's gap, and agreements and sides don't change.
 
 These numbers and the scores are `Amount`s: exact decimals with six places, up to about 9 trillion
 either way. `Amount.read(text)` reads one. The agreement level is an exact fraction above 0, such as
@@ -68,7 +75,9 @@ either way. `Amount.read(text)` reads one. The agreement level is an exact fract
 `Scheme(…)` fails with an `InvalidScheme` that names the fault: a negative weight or margin, a veto
 gap within the margin, a preference gap below the margin or above the veto gap, a total weight that's
 0 or too large for an Amount, gaps that are too fine, a repeated name, a level of 0, or a profile
-that has the wrong size or is worse on some criterion than the one before it. `grade` fails only with
+that has the wrong size or is worse on some criterion than the one before it. It also fails if a
+boundary's own veto gap is within the margin, is below the preference gap, names no criterion or names
+one for the second time, and then gives the boundary's category and the name. `grade` fails only with
 `WrongScoreCount`.
 
 Agreements are exact, which limits how fine the gaps can be. Take the sum of the weights as their
@@ -81,7 +90,7 @@ margins or weights will mend it. A scheme without preference gaps is never too f
 
 | A grade's | Is |
 |-|-|
-| `cautious` | The highest category whose boundary the item clears, with its `name` and its `rank` from 0. |
+| `cautious` | The highest category whose boundary the item clears, below any boundary that vetoes it, with its `name` and its `rank` from 0. |
 | `generous` | The category just below the first boundary that vetoes the item, or that it falls short of. |
 | `comparisons` | Two votes for each boundary. `item` is on whether the item is at least as good as the profile, and `profile` is on the reverse. Each has its `agreement`, and the criteria that are `in_favor`, `partly_in_favor`, `against` and among its `vetoes`. |
 | `bands` | Both categories at every agreement level. A band runs from just `above` one level `up_to` another, and the result changes from each band to the next. |
@@ -101,10 +110,14 @@ A vote passes when its agreement reaches the level and it has no vetoes.
 | `:fell_short` | The profile's vote passes | stops | stops |
 | `:undecided` | Neither passes | stops | goes on |
 
+If a boundary has a smaller veto gap than one above it, an item can be vetoed at the lower one and
+clear the higher. It then stays below the veto in both categories.
+
 Unlike the textbook's optimistic procedure, the generous category never gets past a veto. A higher
 level can raise the generous category, since the profile has to reach that level too. So can adding a
-veto gap, since an item that leads by that much vetoes the profile, whatever the criterion weighs.
-Adding a preference gap can lower the generous category, since it helps the profile's vote too.
+veto gap to a criterion, since an item that leads by that much vetoes the profile, whatever the
+criterion weighs. Adding a preference gap can lower the generous category, since it helps the
+profile's vote too.
 
 Time and memory for a grade grow with criteria × boundaries, and with the length of the names, since
 each vote and band holds its own copies. With 10 criteria and 4 boundaries, a million grades take
@@ -118,14 +131,19 @@ For every scheme and item:
 - Improving any of an item's scores never lowers either category.
 - Adding or widening preference gaps never lowers the cautious category, if the scheme is still
   accepted.
+- Making boundaries' veto gaps smaller, or adding them where none applied, never raises either
+  category, if the scheme is still accepted.
 - Both categories follow the rules above, in exact arithmetic, from the scheme and the item's own
   scores alone. So other items can't affect them.
+- The cautious category is the highest whose boundary the item clears, unless a lower boundary vetoes
+  it. That can't happen if no boundary is stricter than one above it, as when none has its own gaps.
 - The generous category is never below the cautious one.
 - An item that's as good as a profile on every criterion gets at least its category. One with every
   criterion against it never does.
-- No item lands in a category that lies between two equal profiles.
+- No item lands in a category that lies between two equal profiles, if the same veto gaps apply at
+  both.
 - Each vote has the right agreement and the right criteria on each side, with none left out or
-  counted twice. Each partial fraction and each outcome is right.
+  counted twice. Each list of vetoes, each partial fraction and each outcome is right.
 - The weights in favor, plus the stated fractions of those partly in favor, make exactly the stated
   agreement.
 - Every level above 0 is in exactly one band, which gives the right categories at that level. Each
@@ -151,9 +169,10 @@ and functions that they describe.
 ## What's only tested
 
 - The wording of each refusal's message.
-- A criterion's defaults, and an Amount's places and range.
+- A criterion's and a boundary's defaults, and an Amount's places and range.
 - That schemes with 200,000 criteria, 200,000 boundaries or 1,000 of each are graded within loose
-  limits on time and memory, and so is an item with 100,000 bands.
+  limits on time and memory, with or without boundaries' own gaps, and so is an item with 100,000
+  bands.
 - That a program which says `must not panic` and `must terminate` can call every function.
 - That the example above and the demo print what they should.
 
