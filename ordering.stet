@@ -29,12 +29,6 @@ pub proof fn wider_lead(
   }
 
   more_is_given(criteria, a, b, wider, higher_a, lower_b, criteria.size)
-  prove if rules.is_vetoed(wider, own, higher_a, lower_b) { rules.is_vetoed(criteria, own, a, b) }
-  prove every level: Share {
-    if rules.has_the_weight(criteria, a, b, level) {
-      rules.has_the_weight(wider, higher_a, lower_b, level)
-    }
-  }
 }
 
 proof fn more_is_given(
@@ -97,17 +91,6 @@ pub proof fn adding_keeps_order(
 pub proof fn order_is_transitive(low: Fraction, middle: Fraction, high: Fraction) {
   require low.whole > 0, middle.whole > 0, high.whole > 0
   claim if low.is_at_most(middle) and middle.is_at_most(high) { low.is_at_most(high) }
-}
-
-pub proof fn smaller_gaps_keep_vetoes(
-  criteria: [Criterion],
-  own: [VetoGap],
-  stricter: [VetoGap],
-  a: [Amount],
-  b: [Amount],
-) {
-  require rules.tightens(criteria, stricter, own)
-  claim if rules.is_vetoed(criteria, own, a, b) { rules.is_vetoed(criteria, stricter, a, b) }
 }
 
 // A scheme only compares each profile with the one before it.

@@ -73,15 +73,6 @@ pub proof fn tightening_never_raises(scheme: Scheme, stricter: Scheme, scores: [
   claim stricter.grade(scores).generous.rank <= scheme.grade(scores).generous.rank
 
   prove every at in 0..scheme.boundaries.size {
-    if rules.is_vetoed_at(scheme, scores, at) { rules.is_vetoed_at(stricter, scores, at) }
-  } by {
-    (edge, stricter_edge) = (scheme.boundaries[at], stricter.boundaries[at])
-    ordering.smaller_gaps_keep_vetoes(
-      scheme.criteria, edge.veto_gaps, stricter_edge.veto_gaps, scores, edge.profile,
-    )
-  }
-
-  prove every at in 0..scheme.boundaries.size {
     (if rules.clears(stricter, scores, scheme.level, at) {
       rules.clears(scheme, scores, scheme.level, at)
     })

@@ -318,7 +318,6 @@ fn place_gaps(
   category = boundary.category
   var placed: List<Amount?> = List.filled(criteria.size, none)
   for done, own in boundary.veto_gaps {
-    invariant placed.size == criteria.size
     invariant rules.are_sound_gaps(criteria, boundary.veto_gaps[..done])
     invariant every at, criterion in criteria {
       placed[at] == rules.own_gap(boundary.veto_gaps[..done], criterion.name)
@@ -391,6 +390,8 @@ proof fn ranks_by_the_rules(
       and (each.outcome(level) is :fell_short | :vetoed) == rules.stops(scheme, scores, level, at)
   } by {
     (profile, own) = (scheme.boundaries[at].profile, scheme.boundaries[at].veto_gaps)
+
+    // Whether the item cleared the boundary depends on its own vote.
     vote.passes_by_the_rules(each.item, scheme.criteria, own, scores, profile, level)
 
     // Whether the item fell short depends on the profile's vote too.
