@@ -136,7 +136,8 @@ For every scheme and item:
 - Both categories follow the rules above, in exact arithmetic, from the scheme and the item's own
   scores alone. So other items can't affect them.
 - The cautious category is the highest whose boundary the item clears, unless a lower boundary vetoes
-  it. That can't happen if no boundary is stricter than one above it, as when none has its own gaps.
+  it. That exception never arises if each veto gap at a boundary also applies, or a smaller one does,
+  at those above it. So it never does when no boundary has its own gaps.
 - The generous category is never below the cautious one.
 - An item that's as good as a profile on every criterion gets at least its category. One with every
   criterion against it never does.
