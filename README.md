@@ -110,8 +110,9 @@ A vote passes when its agreement reaches the level and it has no vetoes.
 | `:fell_short` | The profile's vote passes | stops | stops |
 | `:undecided` | Neither passes | stops | goes on |
 
-If a boundary has a smaller veto gap than one above it, an item can be vetoed at the lower one and
-clear the higher. It then stays below the veto in both categories.
+If a criterion has a veto gap at one boundary, and a larger gap or none at a higher one, an item can
+be vetoed at the lower one and clear the higher. It then stays below the veto in both categories,
+though its outcome at the higher boundary is `:cleared`.
 
 Unlike the textbook's optimistic procedure, the generous category never gets past a veto. A higher
 level can raise the generous category, since the profile has to reach that level too. So can adding a
@@ -131,16 +132,17 @@ For every scheme and item:
 - Improving any of an item's scores never lowers either category.
 - Adding or widening preference gaps never lowers the cautious category, if the scheme is still
   accepted.
-- Making boundaries' veto gaps smaller, or adding them where none applied, never raises either
-  category, if the scheme is still accepted.
+- Giving a boundary its own veto gap never raises either category, if the gap is smaller than the one
+  that applied there, or none did. That doesn't hold for a criterion's `veto_gap`, which can raise
+  the generous category.
 - Both categories follow the rules above, in exact arithmetic, from the scheme and the item's own
   scores alone. So other items can't affect them.
 - The cautious category is the highest whose boundary the item clears, unless a lower boundary vetoes
-  it. That exception never arises if each veto gap at a boundary also applies, or a smaller one does,
-  at those above it. So it never does when no boundary has its own gaps.
+  it. That can only happen if boundaries' own gaps make a lower boundary stricter than a higher one
+  on some criterion.
 - The generous category is never below the cautious one.
-- An item that's as good as a profile on every criterion gets at least its category. One with every
-  criterion against it never does.
+- An item that matches or beats a profile on every criterion gets at least that profile's category.
+  One with every criterion against it stays below that category, even generously.
 - No item lands in a category that lies between two equal profiles, if the same veto gaps apply at
   both.
 - Each vote has the right agreement and the right criteria on each side, with none left out or
@@ -154,11 +156,11 @@ For anything that you pass in:
 
 - A scheme is refused exactly when it has one of the faults above, and otherwise holds what you gave.
   A refusal names a fault that the scheme really has, and the criterion or category that has it.
-- A share is refused exactly when it isn't from 0 to 1 or its whole isn't positive, and an item
-  exactly when it has the wrong number of scores. Those refusals hold the numbers at fault.
+- `Share(part, whole)` is refused exactly when it isn't from 0 to 1 or `whole` isn't positive, and an
+  item exactly when it has the wrong number of scores. Those refusals hold the numbers at fault.
 - A share has the value that you gave, in lowest terms, so two shares are `==` exactly when their
-  values are equal. It prints as a percentage exactly when it's a whole one, and is never rounded.
-  Its float is from 0 to 1, and right to about 15 places.
+  values are equal. It prints without rounding: like 60% if it's a whole percentage, and otherwise
+  like 2/3. Its `to_float()` is from 0 to 1, and right to about 15 decimal places.
 - Each of the package's functions ends and never panics, given enough memory. That includes
   `Scheme(…)`, `Share(…)`, `grade` and printing.
 
