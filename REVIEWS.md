@@ -33,3 +33,38 @@ README.md or NOTES.md describes each of these, so none counts as a bug. They use
    against it at both boundaries, and is cautiously rejected. Its lead on cost keeps both profiles'
    votes to 60%, below the level of 2/3, so neither stops it. A caller that shows only the generous
    category would mislead. Is that wanted?
+
+## 2027-01-08, at 71df235
+
+**No bug found.** This review looked where the one above didn't.
+
+### What was tried
+All of it was from programs that add the package with `stet add`.
+
+- 10,000 schemes at or near the limit on fineness, with levels on and beside an agreement, against
+  a separate exact model. All 34,160 grades and 1,460 refusals matched, in an optimized build, a
+  development build and a JavaScript build. So did 40,000 grades under small schemes.
+- The ticket's promise that a scheme without own gaps is unchanged, against the package at c818cbe.
+  10,000 schemes gave the same output, including 3,723 refusals. Grading takes 1% more instructions.
+- Changes that shouldn't matter, on 40,000 grades each: reordering the criteria, reversing a scale,
+  changing units, and splitting a criterion in two. No category or band changed.
+- Criteria and boundaries saved as JSON and read back, a scheme rebuilt from an edited copy of
+  another's boundaries, grades in a Set, and names of 1,000 characters.
+- A caller's slips. `<` on shares, a float as a score, a weight of `1 / 3` and a seventh decimal
+  place don't compile. In JSON, a seventh place is refused.
+
+### For the owner to decide
+None of these breaks a stated rule, so none counts as a bug. The questions above still stand.
+
+1. **Gaps that aren't round are often too fine.** Three criteria with weights 40, 35 and 25, no
+   margins, and preference gaps of 8, 0.833333 and 3.666667 are refused. With random whole weights
+   up to 40 and two-place gaps up to 100, so were 54% of schemes with four criteria, and 95% with
+   five. Even with whole gaps up to 100, 36% with ten criteria were. The refusal is clear, and follows
+   README.md's limit. Is that enough for a committee that works its gaps out from data?
+2. **The same veto gives different grades, depending on where it's written.** In README.md's scheme,
+   [500, 0, 100] is generously approved, as its lead on safety vetoes the profile. Move safety's gap
+   of 30 from the criterion to both boundaries, and it's generously rejected. Tighten the criterion's
+   gap to 15 instead, and it's generously preferred. Should README.md advise giving vetoes on the
+   boundaries, to a committee that wants them only to hold items back?
+3. **A grade or a level can't be written as JSON.** It doesn't compile, so a caller that keeps its
+   decisions has to copy each `Share`, and whatever holds one, into its own types. Is that wanted?
