@@ -117,7 +117,6 @@ test "a boundary's gaps can come in any order" {
   expect scheme.grade([115, 9, 75]).comparisons[1].item.vetoes == ["cost", "safety"]
 }
 
-// See the open question in NOTES.md.
 test "a veto holds an item down, even if it clears a higher boundary" {
   grade = suppliers(approved: [gap("safety", 10)]).grade([90, 9, 58])
   expect outcomes(grade) == [:vetoed, :cleared]
