@@ -1,42 +1,30 @@
 // Worked examples of criteria that partly agree.
 
-import outranking { Amount, Boundary, Criterion, Grade, PartialSupport, Scheme, Share, Vote }
+import outranking { Amount, Boundary, Criterion, PartialSupport, Scheme, Share, Vote }
 
-// README.md's scheme, with preference gaps.
-fn suppliers(level: Share, safety_gap: Amount = 10) -> Scheme {
+import ./helpers { cost, graded, quality, safety, suppliers }
+
+fn with_preference_gaps(level: Share = Share(2, 3), for_safety: Amount = 10) -> Scheme {
   criteria: List<Criterion> = [
-    Criterion { name: "cost", weight: 40, better: :lower, margin: 2, preference_gap: 10 },
-    Criterion { name: "quality", weight: 35, margin: 0.5, preference_gap: 2 },
-    Criterion { name: "safety", weight: 25, margin: 3, preference_gap: safety_gap, veto_gap: 30 },
+    Criterion { ..cost, preference_gap: 10 },
+    Criterion { ..quality, preference_gap: 2 },
+    Criterion { ..safety, preference_gap: for_safety },
   ]
 
-  boundaries: List<Boundary> = [
-    Boundary { category: "approved", profile: [120, 6, 70] },
-    Boundary { category: "preferred", profile: [100, 8, 85] },
-  ]
-
-  Scheme(criteria, "rejected", boundaries, level)
+  suppliers(criteria, level: level)
 }
 
-fn graded(scores: [Amount]) -> Grade { suppliers(Share(2, 3)).grade(scores) }
-
 fn with_one_profile(criteria: List<Criterion>, profile: List<Amount>, level: Share) -> Scheme {
-  Scheme(criteria, "rejected", [Boundary { category: "approved", profile }], level)
+  suppliers(criteria, [Boundary { category: "approved", profile }], level)
 }
 
 fn partly(name: Str, part: Int, whole: Int) -> PartialSupport {
   PartialSupport { name, fraction: Share(part, whole) }
 }
 
-fn categories(grade: Grade) -> Text { "{grade.cautious.name} {grade.generous.name}" }
-
-fn bands(grade: Grade) -> List<Text> {
-  grade.bands.map(band => "{band.cautious.name} {band.generous.name} to {band.up_to}")
-}
-
 test "a cost just past the margin loses just a little weight" {
-  grade = graded([122.01, 10, 100])
-  expect categories(grade) == "approved preferred"
+  grade = graded(with_preference_gaps(), [122.01, 10, 100])
+  expect grade.categories == "approved preferred"
   expect grade.comparisons[0].item == Vote {
     agreement: Share(1999, 2000),
     in_favor: ["quality", "safety"],
@@ -45,15 +33,15 @@ test "a cost just past the margin loses just a little weight" {
     vetoes: [],
   }
 
-  expect bands(grade) == [
-    "preferred preferred to 60%",
-    "approved preferred to 1999/2000",
-    "rejected preferred to 100%",
+  expect grade.bands == [
+    "0% to 60%: preferred preferred",
+    "60% to 1999/2000: approved preferred",
+    "1999/2000 to 100%: rejected preferred",
   ]
 }
 
 test "a criterion is in favor at the margin, and against at the preference gap" {
-  expect graded([122, 10, 100]).comparisons[0].item == Vote {
+  expect graded(with_preference_gaps(), [122, 10, 100]).comparisons[0].item == Vote {
     agreement: Share.percent(100),
     in_favor: ["cost", "quality", "safety"],
     partly_in_favor: [],
@@ -61,7 +49,7 @@ test "a criterion is in favor at the margin, and against at the preference gap" 
     vetoes: [],
   }
 
-  grade = graded([130, 10, 100])
+  grade = with_preference_gaps().grade([130, 10, 100])
   expect grade.cautious.name == "rejected"
   expect grade.comparisons[0].item == Vote {
     agreement: Share.percent(60),
@@ -73,8 +61,8 @@ test "a criterion is in favor at the margin, and against at the preference gap" 
 }
 
 test "criteria partly agree in the item's vote and in the profile's" {
-  grade = graded([106, 7, 90])
-  expect categories(grade) == "preferred preferred"
+  grade = graded(with_preference_gaps(), [106, 7, 90])
+  expect grade.categories == "preferred preferred"
   expect grade.comparisons[1].item == Vote {
     agreement: Share(41, 60),
     in_favor: ["safety"],
@@ -91,27 +79,29 @@ test "criteria partly agree in the item's vote and in the profile's" {
     vetoes: [],
   }
 
-  expect bands(grade)
-    == ["preferred preferred to 41/60", "approved approved to 13/14", "approved preferred to 100%"]
+  expect grade.bands == [
+    "0% to 41/60: preferred preferred",
+    "41/60 to 13/14: approved approved",
+    "13/14 to 100%: approved preferred",
+  ]
 }
 
 test "a preference gap can lower the generous category, since it helps the profile too" {
-  scheme = suppliers(Share(2, 3))
-  grade = scheme.grade([117, 4, 60])
+  scheme = with_preference_gaps()
+  grade = graded(scheme, [117, 4, 60])
   approved = grade.comparisons[0]
   expect approved.item.agreement == Share.percent(40)
   expect approved.profile.partly_in_favor == [partly("cost", 7, 8)]
   expect approved.profile.agreement == Share.percent(95)
   expect approved.outcome(scheme.level) == :fell_short
-  expect categories(grade) == "rejected rejected"
+  expect grade.categories == "rejected rejected"
 
-  criteria = scheme.criteria.map(criterion => Criterion { ..criterion, preference_gap: none })
-  without_gaps = Scheme(criteria, "rejected", scheme.boundaries, scheme.level)
-  expect categories(without_gaps.grade([117, 4, 60])) == "rejected approved"
+  // README.md's scheme is the same, but for the preference gaps.
+  expect graded(suppliers(), [117, 4, 60]).categories == "rejected approved"
 }
 
 test "a veto is still all or nothing" {
-  scheme = suppliers(Share.percent(60))
+  scheme = with_preference_gaps(Share.percent(60))
   vote = Vote {
     agreement: Share.percent(65),
     in_favor: ["quality"],
@@ -120,13 +110,13 @@ test "a veto is still all or nothing" {
     vetoes: [],
   }
 
-  vetoed = scheme.grade([124, 10, 40])
+  vetoed = graded(scheme, [124, 10, 40])
   expect vetoed.comparisons[0].item == Vote { ..vote, vetoes: ["safety"] }
-  expect categories(vetoed) == "rejected rejected"
+  expect vetoed.categories == "rejected rejected"
 
-  spared = scheme.grade([124, 10, 40.000001])
+  spared = graded(scheme, [124, 10, 40.000001])
   expect spared.comparisons[0].item == vote
-  expect categories(spared) == "approved approved"
+  expect spared.categories == "approved approved"
 }
 
 test "thirds add up to an exact tie with the level" {
@@ -143,12 +133,11 @@ test "thirds add up to an exact tie with the level" {
 }
 
 test "a preference gap may equal the margin or the veto gap, but not pass either" {
-  level = Share(2, 3)
-  expect suppliers(level, safety_gap: 2.999999) fails :preference_below_margin("safety")
-  expect suppliers(level, safety_gap: 30.000001) fails :preference_above_veto("safety")
-  expect suppliers(level, safety_gap: 30).criteria[2].preference_gap == 30
+  expect with_preference_gaps(for_safety: 2.999999) fails :preference_below_margin("safety")
+  expect with_preference_gaps(for_safety: 30.000001) fails :preference_above_veto("safety")
+  expect with_preference_gaps(for_safety: 30).criteria[2].preference_gap == 30
 
-  sharp = suppliers(level, safety_gap: 3)
+  sharp = with_preference_gaps(for_safety: 3)
   expect sharp.grade([120, 6, 67]).comparisons[0].item.in_favor == ["cost", "quality", "safety"]
   expect sharp.grade([120, 6, 66.999999]).comparisons[0].item.against == ["safety"]
 }
