@@ -1,6 +1,6 @@
 // Worked examples of boundaries that have their own veto gaps.
 
-import outranking { Amount, Boundary, Criterion, Scheme, Share, VetoGap, Vote }
+import outranking { Amount, Boundary, Criterion, PartialSupport, Scheme, Share, VetoGap, Vote }
 
 import ./helpers { approved, cost, graded, preferred, quality, safety, suppliers, veto }
 
@@ -121,6 +121,30 @@ fn with_gradual_safety(veto_gap: Amount) -> Scheme {
 test "a boundary's gap can't be below the criterion's preference gap" {
   expect with_gradual_safety(9.999999) fails :boundary_veto_below_preference("preferred", "safety")
   expect with_gradual_safety(10).boundaries[1].veto_gaps == [veto("safety", 10)]
+}
+
+test "partial agreement can run right up to a boundary's own veto gap" {
+  spared = graded(with_gradual_safety(10), [90, 9, 76])
+  expect spared.comparisons[1].item == Vote {
+    agreement: Share(11, 14),
+    in_favor: ["cost", "quality"],
+    partly_in_favor: [PartialSupport { name: "safety", fraction: Share(1, 7) }],
+    against: [],
+    vetoes: [],
+  }
+
+  expect spared.bands == ["0% to 11/14: preferred preferred", "11/14 to 100%: approved preferred"]
+
+  vetoed = graded(with_gradual_safety(10), [90, 9, 75])
+  expect vetoed.comparisons[1].item == Vote {
+    agreement: Share.percent(75),
+    in_favor: ["cost", "quality"],
+    against: ["safety"],
+    vetoes: ["safety"],
+  }
+
+  expect vetoed.categories == "approved approved"
+  expect vetoed.bands == ["0% to 100%: approved approved"]
 }
 
 test "a boundary's gap has to name a criterion exactly" {

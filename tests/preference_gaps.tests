@@ -173,3 +173,18 @@ test "the largest weight with the widest gap is still graded exactly" {
   (score, part) = each((0, most), (-1, most - 1), (1 - most, 1), (-most, 0), (Int.min_value(), 0))
   expect scheme.grade([Amount.units(score)]).comparisons[0].item.agreement == Share(part, most)
 }
+
+fn with_no_margins(for_quality: Amount, for_safety: Amount) -> Scheme {
+  criteria: List<Criterion> = [
+    Criterion { name: "cost", weight: 40, preference_gap: 8 },
+    Criterion { name: "quality", weight: 35, preference_gap: for_quality },
+    Criterion { name: "safety", weight: 25, preference_gap: for_safety },
+  ]
+
+  suppliers(criteria, boundaries: [])
+}
+
+test "preference gaps that are too fine are accepted once they're rounded" {
+  expect with_no_margins(0.833333, 3.666667) fails :too_fine
+  expect with_no_margins(0.833, 3.667).criteria.size == 3
+}

@@ -76,6 +76,14 @@ test "with no boundaries, there's one category" {
   expect grade.cautious.name == "all" and grade.generous.name == "all"
 }
 
+test "with no boundaries, there's one band, and the scores are still counted" {
+  scheme = suppliers(boundaries: [])
+  grade = graded(scheme, [90, 9, 90])
+  expect grade.comparisons.is_empty()
+  expect grade.bands == ["0% to 100%: rejected rejected"]
+  expect scheme.grade([90, 9]) fails WrongScoreCount { expected: 3, found: 2 }
+}
+
 test "the bands show where each category changes" {
   // Against the upper profile, the item has cost and safety, and the profile has only quality.
   expect graded(with_cost_veto(), [90, 7, 90]).bands
