@@ -1,8 +1,8 @@
 // Why smaller shortfalls and wider preference gaps can only help a vote. Nothing here is built.
 
+import ./boundary { Boundary, VetoGap }
 import ./criterion { Amount, Criterion }
 import ./rules { Fraction }
-import ./scheme { Boundary, VetoGap }
 import ./share { Share }
 
 // Raising one side of a vote, lowering the other and widening the gaps can only help it pass.

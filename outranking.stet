@@ -7,9 +7,11 @@ pub module
 must not panic
 must terminate
 
+import ./boundary
 import ./comparison
 import ./criterion
 import ./grade
+import ./refusals
 import ./scheme
 import ./share
 import ./vote
@@ -18,8 +20,8 @@ import ./vote
 pub type Amount = criterion.Amount
 pub type Criterion = criterion.Criterion
 pub type Direction = criterion.Direction
-pub type Boundary = scheme.Boundary
-pub type VetoGap = scheme.VetoGap
+pub type Boundary = boundary.Boundary
+pub type VetoGap = boundary.VetoGap
 pub type Scheme = scheme.Scheme
 pub type Share = share.Share
 
@@ -33,6 +35,6 @@ pub type Vote = vote.Vote
 pub type PartialSupport = vote.PartialSupport
 
 // What's refused.
-pub type InvalidScheme = scheme.InvalidScheme
+pub type InvalidScheme = refusals.InvalidScheme
 pub type InvalidShare = share.InvalidShare
-pub type WrongScoreCount = scheme.WrongScoreCount
+pub type WrongScoreCount = refusals.WrongScoreCount

@@ -3,12 +3,13 @@
 
 part explanation_proofs
 
+import ./boundary { VetoGap }
 import ./comparison { Comparison }
 import ./criterion { Amount, Criterion }
 import ./grade
 import ./ordering
 import ./rules { Fraction }
-import ./scheme { Scheme, VetoGap }
+import ./scheme { Scheme }
 import ./share { Share }
 import ./vote { PartialSupport, Vote }
 

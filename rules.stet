@@ -1,8 +1,10 @@
 // The rules of grading in exact arithmetic, which the package's claims are stated in. Nothing here
 // is built, and nothing here calls the code that it describes.
 
+import ./boundary { Boundary, VetoGap }
 import ./criterion { Amount, Criterion }
-import ./scheme { Boundary, InvalidScheme, Scheme, VetoGap }
+import ./refusals { InvalidScheme }
+import ./scheme { Scheme }
 import ./share { Share }
 
 pub spec fn worse_by(criterion: Criterion, score: Amount, reference: Amount) -> Int {

@@ -1,27 +1,15 @@
 // A committee's criteria, boundaries and agreement level, checked once before anything is graded.
 
+import ./boundary { Boundary }
 import ./comparison { Comparison }
 import ./criterion { Amount, Criterion }
 import ./grade { Category, Grade }
 import ./ordering
 import ./points { allot, are_exact }
+import ./refusals { InvalidScheme, WrongScoreCount }
 import ./rules
 import ./share { Share }
 import ./vote
-
-// The lower edge of a category.
-pub data Boundary {
-  // The category that lies just above this boundary.
-  category: Text,
-  // A reference score for each criterion, in the order of the criteria.
-  profile: List<Amount>,
-  // In the item's vote at this boundary, each of these takes the place of its criterion's veto gap.
-  veto_gaps: List<VetoGap> = [],
-}
-
-// A boundary's own veto gap for the criterion with this name. Like a criterion's, it has to be
-// larger than the margin, and can't be below the preference gap.
-pub data VetoGap { criterion: Text, gap: Amount }
 
 pub type Scheme {
   pub readonly criteria: List<Criterion>,
@@ -48,55 +36,6 @@ pub type Scheme {
   claim every rank, category in @categories { category.rank == rank }
 
 pub Scheme is Equal
-
-pub type InvalidScheme =
-  | negative_weight(Text)
-  | negative_margin(Text)
-  | veto_within_margin(Text)
-  | preference_below_margin(Text)
-  | preference_above_veto(Text)
-  | no_weight
-  | too_much_weight
-  | too_fine
-  | repeated_criterion(Text)
-  | repeated_category(Text)
-  | wrong_profile_size(Text)
-  | profile_out_of_order(Text, Text)  // This and the next four hold a category, then a criterion.
-  | boundary_veto_within_margin(Text, Text)
-  | boundary_veto_below_preference(Text, Text)
-  | unknown_criterion(Text, Text)
-  | repeated_veto_gap(Text, Text)
-  | zero_level
-
-pub InvalidScheme is Shown {
-  fn text(self) -> Text {
-    match self {
-      :negative_weight(name) => "the weight of {name} is negative"
-      :negative_margin(name) => "the margin of {name} is negative"
-      :veto_within_margin(name) => "the veto gap of {name} has to be larger than its margin"
-      :preference_below_margin(name) => "the preference gap of {name} is below its margin"
-      :preference_above_veto(name) => "the preference gap of {name} is above its veto gap"
-      :no_weight => "at least one criterion needs a weight above 0"
-      :too_much_weight => "the weights add up to more than {Amount.units(Int.max_value())}"
-      :too_fine =>
-        "the preference gaps are too fine to grade exactly: try rounder gaps, margins or weights"
-      :repeated_criterion(name) => "two criteria are named {name}"
-      :repeated_category(name) => "two categories are named {name}"
-      :wrong_profile_size(category) =>
-        "the profile of {category} needs one score for each criterion"
-      :profile_out_of_order(category, name) =>
-        "the profile of {category} is worse on {name} than the profile before it"
-      :boundary_veto_within_margin(category, name) =>
-        "the veto gap of {name} at {category} has to be larger than its margin"
-      :boundary_veto_below_preference(category, name) =>
-        "the veto gap of {name} at {category} is below its preference gap"
-      :unknown_criterion(category, name) =>
-        "{category} has a veto gap for {name}, but no criterion has that name"
-      :repeated_veto_gap(category, name) => "{category} has two veto gaps for {name}"
-      :zero_level => "the agreement level has to be above 0"
-    }
-  }
-}
 
 // Checks a scheme, and fails with the first fault that it finds. `lowest` names the category that's
 // below every boundary. List the boundaries from the lowest to the highest.
@@ -148,14 +87,6 @@ pub fn Scheme.new(
   points = allot(criteria) else fail :too_fine
   categories = List.filled_by(names.size, rank => Category { rank, name: names[rank] })
   Scheme { criteria, categories, boundaries, level, points, own_gaps }
-}
-
-pub data WrongScoreCount { expected: Size, found: Size }
-
-pub WrongScoreCount is Shown {
-  fn text(self) -> Text {
-    "expected {@expected.with_noun("score", "scores")}, but found {@found}"
-  }
 }
 
 // Grades one item, given its score on each criterion, in the order of the criteria.

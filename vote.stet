@@ -2,11 +2,11 @@
 
 part vote_proofs
 
+import ./boundary { VetoGap }
 import ./criterion { Amount, Criterion }
 import ./ordering
 import ./points { are_exact }
 import ./rules { Fraction }
-import ./scheme { VetoGap }
 import ./share { Share }
 
 // Each criterion is named in just one of `in_favor`, `partly_in_favor` and `against`, in the order
