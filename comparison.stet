@@ -1,5 +1,8 @@
 // How an item stands against one boundary, and the categories that follow from all of them.
 
+import ./boundary { Boundary }
+import ./criterion { Amount, Criterion }
+import ./points { are_exact }
 import ./rules
 import ./share { Share }
 import ./vote { Vote }
@@ -11,6 +14,37 @@ pub data Comparison {
   item: Vote,
   // The vote on "the profile is at least as good as the item". Only the generous category uses it.
   profile: Vote,
+}
+
+// Holds both votes at one boundary.
+pub fn compare(
+  criteria: [Criterion],
+  points: [Int],
+  scores: [Amount],
+  boundary: Boundary,
+  own_gaps: [Amount?],
+) -> Comparison {
+  require scores.size == criteria.size, boundary.profile.size == criteria.size
+  proved require rules.are_sound(criteria), are_exact(points, criteria)
+  proved require vote.are_placed(own_gaps, criteria, boundary.veto_gaps)
+  claim result.category == boundary.category
+  claim result.item.is_true_of(criteria, boundary.veto_gaps, scores, boundary.profile)
+  claim result.profile.is_true_of(criteria, [], boundary.profile, scores)
+
+  // The profile's vote keeps the criteria's gaps. A smaller one would veto the profile sooner, so a
+  // stricter boundary would help the item.
+  Comparison {
+    category: boundary.category,
+    item: vote.hold(
+      criteria,
+      points,
+      scores,
+      boundary.profile,
+      own_gaps,
+      proof_only(boundary.veto_gaps),
+    ),
+    profile: vote.hold(criteria, points, boundary.profile, scores),
+  }
 }
 
 // A boundary is `undecided` when neither vote passes: the item is better in some ways and worse in

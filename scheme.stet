@@ -1,10 +1,14 @@
 // A committee's criteria, boundaries and agreement level, checked once before anything is graded.
 
+part scheme_proofs
+
 import ./boundary { Boundary }
-import ./comparison { Comparison }
+import ./checks { check_criteria, check_profiles, first_repeat }
+import ./comparison { Comparison, compare }
 import ./criterion { Amount, Criterion }
 import ./grade { Category, Grade }
 import ./ordering
+import ./placement { place_all_gaps }
 import ./points { allot, are_exact }
 import ./refusals { InvalidScheme, WrongScoreCount }
 import ./rules
@@ -136,153 +140,6 @@ pub fn Scheme.grade(self, scores: [Amount]) -> Grade fails WrongScoreCount uses 
   grade.from_comparisons(comparisons, @categories, @level)
 }
 
-fn compare(
-  criteria: [Criterion],
-  points: [Int],
-  scores: [Amount],
-  boundary: Boundary,
-  own_gaps: [Amount?],
-) -> Comparison {
-  require scores.size == criteria.size, boundary.profile.size == criteria.size
-  proved require rules.are_sound(criteria), are_exact(points, criteria)
-  proved require vote.are_placed(own_gaps, criteria, boundary.veto_gaps)
-  claim result.category == boundary.category
-  claim result.item.is_true_of(criteria, boundary.veto_gaps, scores, boundary.profile)
-  claim result.profile.is_true_of(criteria, [], boundary.profile, scores)
-
-  // The profile's vote keeps the criteria's gaps. A smaller one would veto the profile sooner, so a
-  // stricter boundary would help the item.
-  Comparison {
-    category: boundary.category,
-    item: vote.hold(
-      criteria,
-      points,
-      scores,
-      boundary.profile,
-      own_gaps,
-      proof_only(boundary.veto_gaps),
-    ),
-    profile: vote.hold(criteria, points, boundary.profile, scores),
-  }
-}
-
-fn check_criteria(criteria: [Criterion]) fails InvalidScheme {
-  claim succeeds == rules.are_sound(criteria)
-
-  // The fault is in the criteria, so it's there even if the rest of the scheme is faultless.
-  claim if fails fault { rules.has_fault(criteria, "", [], share.one, fault) }
-
-  for criterion in criteria {
-    if criterion.weight < 0 { fail :negative_weight(criterion.name) }
-    if criterion.margin < 0 { fail :negative_margin(criterion.name) }
-    if criterion.veto_gap is some(gap) and gap <= criterion.margin {
-      fail :veto_within_margin(criterion.name)
-    }
-
-    if criterion.preference_gap is some(preference) {
-      if preference < criterion.margin { fail :preference_below_margin(criterion.name) }
-      if criterion.veto_gap is some(veto) and preference > veto {
-        fail :preference_above_veto(criterion.name)
-      }
-    }
-  }
-
-  // Adding up comes last, or a total could be called too large before a negative weight lowers it.
-  var total_weight: Amount = 0
-  for criterion in criteria {
-    total_weight = total_weight.checked_add(criterion.weight) else fail :too_much_weight
-  }
-
-  if total_weight == 0 { fail :no_weight }
-}
-
-// If profiles crossed, an item could clear one boundary while a lower one vetoes it.
-fn check_profiles(criteria: [Criterion], boundaries: [Boundary]) fails InvalidScheme {
-  claim succeeds == rules.are_ordered(criteria, boundaries)
-
-  for boundary in boundaries {
-    if boundary.profile.size != criteria.size { fail :wrong_profile_size(boundary.category) }
-  }
-
-  for upper in 1..boundaries.size {
-    for at, criterion in criteria {
-      if criterion.shortfall(boundaries[upper].profile[at], boundaries[upper - 1].profile[at]) > 0 {
-        fail :profile_out_of_order(boundaries[upper].category, criterion.name)
-      }
-    }
-  }
-}
-
-// Checks each boundary's own veto gaps, and puts them in the order of the criteria.
-fn place_all_gaps(criteria: [Criterion], boundaries: [Boundary]) -> List<List<Amount?>>
-    fails InvalidScheme {
-  proved require rules.are_distinct(criteria.map(criterion => criterion.name))
-  claim succeeds == every each in boundaries { rules.are_sound_gaps(criteria, each.veto_gaps) }
-  claim if fails fault { rules.has_gap_fault(criteria, boundaries, fault) }
-  claim if succeeds {
-    result.size == boundaries.size
-      and every at, each in boundaries { vote.are_placed(result[at], criteria, each.veto_gaps) }
-  }
-
-  // Most schemes have no use for an index of their criteria.
-  if boundaries.all(each => each.veto_gaps.is_empty()) { return List.filled(boundaries.size, []) }
-
-  var positions = Map<Text, Size>()
-  for at, criterion in criteria { positions[criterion.name] = at }
-
-  boundaries.map(boundary => place_gaps(criteria, positions, boundary))
-}
-
-fn place_gaps(
-  criteria: [Criterion],
-  positions: Map<Text, Size>,
-  boundary: Boundary,
-) -> List<Amount?> fails InvalidScheme {
-  proved require every name, at in positions { at < criteria.size and criteria[at].name == name }
-  proved require every at, criterion in criteria { positions.get(criterion.name) == at }
-  claim succeeds == rules.are_sound_gaps(criteria, boundary.veto_gaps)
-  claim if fails fault { rules.has_gap_fault(criteria, [boundary], fault) }
-  claim if succeeds { vote.are_placed(result, criteria, boundary.veto_gaps) }
-
-  if boundary.veto_gaps.is_empty() { return [] }
-
-  category = boundary.category
-  var placed: List<Amount?> = List.filled(criteria.size, none)
-  for done, own in boundary.veto_gaps {
-    invariant rules.are_sound_gaps(criteria, boundary.veto_gaps[..done])
-    invariant every at, criterion in criteria {
-      placed[at] == rules.own_gap(boundary.veto_gaps[..done], criterion.name)
-    }
-
-    name = own.criterion
-    at = positions.get(name) else fail :unknown_criterion(category, name)
-    if placed[at] is not none { fail :repeated_veto_gap(category, name) }
-    if own.gap <= criteria[at].margin { fail :boundary_veto_within_margin(category, name) }
-    if criteria[at].preference_gap is some(preference) and own.gap < preference {
-      fail :boundary_veto_below_preference(category, name)
-    }
-
-    placed[at] = own.gap
-  }
-
-  placed
-}
-
-fn first_repeat(names: [Text]) -> Text? {
-  claim (result is none) == rules.are_distinct(names)
-  claim if result is some(name) { rules.is_repeated(names, name) }
-
-  var seen = Set<Text>()
-  for at, name in names {
-    invariant every text: Text { seen.has(text) == names[..at].has(text) }
-
-    if seen.has(name) { return name }
-    seen.add(name)
-  }
-
-  none
-}
-
 // Whether the rules give an item these categories at this level.
 pub spec fn Scheme.are_categories(
   self,
@@ -303,58 +160,5 @@ pub spec fn Scheme.explains(self, comparisons: [Comparison], scores: [Amount]) -
     comparisons[at].category == boundary.category
       and comparisons[at].item.is_true_of(@criteria, boundary.veto_gaps, scores, boundary.profile)
       and comparisons[at].profile.is_true_of(@criteria, [], boundary.profile, scores)
-  }
-}
-
-proof fn ranks_by_the_rules(
-  scheme: Scheme,
-  scores: [Amount],
-  comparisons: List<Comparison>,
-  level: Share,
-) {
-  require scheme.explains(comparisons, scores)
-  claim rules.is_cautious_rank(scheme, scores, level, comparison.cautious_rank(comparisons, level))
-  claim rules.is_generous_rank(scheme, scores, level, comparison.generous_rank(comparisons, level))
-
-  prove every at, each in comparisons {
-    (each.outcome(level) == :cleared) == rules.clears(scheme, scores, level, at)
-      and (each.outcome(level) is :fell_short | :vetoed) == rules.stops(scheme, scores, level, at)
-  } by {
-    (profile, own) = (scheme.boundaries[at].profile, scheme.boundaries[at].veto_gaps)
-
-    // Whether the item cleared the boundary depends on its own vote.
-    vote.passes_by_the_rules(each.item, scheme.criteria, own, scores, profile, level)
-
-    // Whether the item fell short depends on the profile's vote too.
-    vote.passes_by_the_rules(each.profile, scheme.criteria, [], profile, scores, level)
-  }
-}
-
-proof fn comparisons_are_in_order(scheme: Scheme, scores: [Amount], comparisons: List<Comparison>) {
-  require scheme.explains(comparisons, scores), scores.size == scheme.criteria.size
-  claim comparison.are_in_order(comparisons)
-
-  criteria = scheme.criteria
-  prove every upper in 0..comparisons.size {
-    every lower in 0..upper { comparison.is_below(comparisons[lower], comparisons[upper]) }
-  } by {
-    (below, above) = (comparisons[lower], comparisons[upper])
-    (low, high) = (scheme.boundaries[lower].profile, scheme.boundaries[upper].profile)
-    (low_own, high_own) = (scheme.boundaries[lower].veto_gaps, scheme.boundaries[upper].veto_gaps)
-    ordering.profiles_rise(criteria, scheme.boundaries, lower, upper)
-    vote.wider_lead_is_no_weaker(
-      criteria, above.item, high_own, scores, high, below.item, low_own, scores, low,
-    )
-    vote.wider_lead_is_no_weaker(
-      criteria,
-      below.profile,
-      [],
-      low,
-      scores,
-      above.profile,
-      [],
-      high,
-      scores,
-    )
   }
 }

@@ -1,0 +1,69 @@
+// The checks on a scheme's criteria, profiles and names.
+
+import ./boundary { Boundary }
+import ./criterion { Amount, Criterion }
+import ./refusals { InvalidScheme }
+import ./rules
+import ./share
+
+pub fn check_criteria(criteria: [Criterion]) fails InvalidScheme {
+  claim succeeds == rules.are_sound(criteria)
+
+  // The fault is in the criteria, so it's there even if the rest of the scheme is faultless.
+  claim if fails fault { rules.has_fault(criteria, "", [], share.one, fault) }
+
+  for criterion in criteria {
+    if criterion.weight < 0 { fail :negative_weight(criterion.name) }
+    if criterion.margin < 0 { fail :negative_margin(criterion.name) }
+    if criterion.veto_gap is some(gap) and gap <= criterion.margin {
+      fail :veto_within_margin(criterion.name)
+    }
+
+    if criterion.preference_gap is some(preference) {
+      if preference < criterion.margin { fail :preference_below_margin(criterion.name) }
+      if criterion.veto_gap is some(veto) and preference > veto {
+        fail :preference_above_veto(criterion.name)
+      }
+    }
+  }
+
+  // Adding up comes last, or a total could be called too large before a negative weight lowers it.
+  var total_weight: Amount = 0
+  for criterion in criteria {
+    total_weight = total_weight.checked_add(criterion.weight) else fail :too_much_weight
+  }
+
+  if total_weight == 0 { fail :no_weight }
+}
+
+// If profiles crossed, an item could clear one boundary while a lower one vetoes it.
+pub fn check_profiles(criteria: [Criterion], boundaries: [Boundary]) fails InvalidScheme {
+  claim succeeds == rules.are_ordered(criteria, boundaries)
+
+  for boundary in boundaries {
+    if boundary.profile.size != criteria.size { fail :wrong_profile_size(boundary.category) }
+  }
+
+  for upper in 1..boundaries.size {
+    for at, criterion in criteria {
+      if criterion.shortfall(boundaries[upper].profile[at], boundaries[upper - 1].profile[at]) > 0 {
+        fail :profile_out_of_order(boundaries[upper].category, criterion.name)
+      }
+    }
+  }
+}
+
+pub fn first_repeat(names: [Text]) -> Text? {
+  claim (result is none) == rules.are_distinct(names)
+  claim if result is some(name) { rules.is_repeated(names, name) }
+
+  var seen = Set<Text>()
+  for at, name in names {
+    invariant every text: Text { seen.has(text) == names[..at].has(text) }
+
+    if seen.has(name) { return name }
+    seen.add(name)
+  }
+
+  none
+}

@@ -1,0 +1,57 @@
+// Why the true comparisons give the categories that the rules do, and are in the order that finding
+// the bands relies on. Nothing here is built.
+
+part of scheme
+
+proof fn ranks_by_the_rules(
+  scheme: Scheme,
+  scores: [Amount],
+  comparisons: List<Comparison>,
+  level: Share,
+) {
+  require scheme.explains(comparisons, scores)
+  claim rules.is_cautious_rank(scheme, scores, level, comparison.cautious_rank(comparisons, level))
+  claim rules.is_generous_rank(scheme, scores, level, comparison.generous_rank(comparisons, level))
+
+  prove every at, each in comparisons {
+    (each.outcome(level) == :cleared) == rules.clears(scheme, scores, level, at)
+      and (each.outcome(level) is :fell_short | :vetoed) == rules.stops(scheme, scores, level, at)
+  } by {
+    (profile, own) = (scheme.boundaries[at].profile, scheme.boundaries[at].veto_gaps)
+
+    // Whether the item cleared the boundary depends on its own vote.
+    vote.passes_by_the_rules(each.item, scheme.criteria, own, scores, profile, level)
+
+    // Whether the item fell short depends on the profile's vote too.
+    vote.passes_by_the_rules(each.profile, scheme.criteria, [], profile, scores, level)
+  }
+}
+
+proof fn comparisons_are_in_order(scheme: Scheme, scores: [Amount], comparisons: List<Comparison>) {
+  require scheme.explains(comparisons, scores), scores.size == scheme.criteria.size
+  claim comparison.are_in_order(comparisons)
+
+  criteria = scheme.criteria
+  prove every upper in 0..comparisons.size {
+    every lower in 0..upper { comparison.is_below(comparisons[lower], comparisons[upper]) }
+  } by {
+    (below, above) = (comparisons[lower], comparisons[upper])
+    (low, high) = (scheme.boundaries[lower].profile, scheme.boundaries[upper].profile)
+    (low_own, high_own) = (scheme.boundaries[lower].veto_gaps, scheme.boundaries[upper].veto_gaps)
+    ordering.profiles_rise(criteria, scheme.boundaries, lower, upper)
+    vote.wider_lead_is_no_weaker(
+      criteria, above.item, high_own, scores, high, below.item, low_own, scores, low,
+    )
+    vote.wider_lead_is_no_weaker(
+      criteria,
+      below.profile,
+      [],
+      low,
+      scores,
+      above.profile,
+      [],
+      high,
+      scores,
+    )
+  }
+}
