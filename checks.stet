@@ -4,13 +4,10 @@ import ./boundary { Boundary }
 import ./criterion { Amount, Criterion }
 import ./refusals { InvalidScheme }
 import ./rules
-import ./share
 
 pub fn check_criteria(criteria: [Criterion]) fails InvalidScheme {
   claim succeeds == rules.are_sound(criteria)
-
-  // The fault is in the criteria, so it's there even if the rest of the scheme is faultless.
-  claim if fails fault { rules.has_fault(criteria, "", [], share.one, fault) }
+  claim if fails fault { rules.has_criteria_fault(criteria, fault) }
 
   for criterion in criteria {
     if criterion.weight < 0 { fail :negative_weight(criterion.name) }

@@ -286,22 +286,13 @@ pub spec fn has_fault(
   fault: InvalidScheme,
 ) -> Bool {
   match fault {
-    :negative_weight(name) => any each in criteria { each.name == name and each.weight < 0 }
-    :negative_margin(name) => any each in criteria { each.name == name and each.margin < 0 }
-    :veto_within_margin(name) => any each in criteria {
-      each.name == name and each.veto_gap is some(gap) and gap <= each.margin
-    }
-    :preference_below_margin(name) => any each in criteria {
-      each.name == name and each.preference_gap is some(gap) and gap < each.margin
-    }
-    :preference_above_veto(name) => any each in criteria {
-      each.name == name
-        and each.preference_gap is some(preference)
-        and each.veto_gap is some(veto)
-        and preference > veto
-    }
-    :no_weight => total_weight(criteria) == 0
-    :too_much_weight => total_weight(criteria) > max_whole
+    :negative_weight(_)
+      | :negative_margin(_)
+      | :veto_within_margin(_)
+      | :preference_below_margin(_)
+      | :preference_above_veto(_)
+      | :no_weight
+      | :too_much_weight => has_criteria_fault(criteria, fault)
     :too_fine => are_too_fine(criteria)
     :repeated_criterion(name) => is_repeated(criteria.map(criterion => criterion.name), name)
     :repeated_category(name) =>
@@ -318,6 +309,29 @@ pub spec fn has_fault(
       | :unknown_criterion(_, _)
       | :repeated_veto_gap(_, _) => has_gap_fault(criteria, boundaries, fault)
     :zero_level => level.part == 0
+  }
+}
+
+// The same, for a fault that makes the criteria unsound.
+pub spec fn has_criteria_fault(criteria: [Criterion], fault: InvalidScheme) -> Bool {
+  match fault {
+    :negative_weight(name) => any each in criteria { each.name == name and each.weight < 0 }
+    :negative_margin(name) => any each in criteria { each.name == name and each.margin < 0 }
+    :veto_within_margin(name) => any each in criteria {
+      each.name == name and each.veto_gap is some(gap) and gap <= each.margin
+    }
+    :preference_below_margin(name) => any each in criteria {
+      each.name == name and each.preference_gap is some(gap) and gap < each.margin
+    }
+    :preference_above_veto(name) => any each in criteria {
+      each.name == name
+        and each.preference_gap is some(preference)
+        and each.veto_gap is some(veto)
+        and preference > veto
+    }
+    :no_weight => total_weight(criteria) == 0
+    :too_much_weight => total_weight(criteria) > max_whole
+    else => false
   }
 }
 
