@@ -50,6 +50,32 @@ pub fn check_profiles(criteria: [Criterion], boundaries: [Boundary]) fails Inval
   }
 }
 
+// Checks that the criteria have different names, and returns the position of each.
+pub fn index_criteria(criteria: [Criterion]) -> Map<Text, Size> fails InvalidScheme {
+  spec names = criteria.map(criterion => criterion.name)
+  claim succeeds == rules.are_distinct(names)
+  claim if fails fault {
+    fault is :repeated_criterion(name) and rules.is_repeated(names, name)
+  }
+
+  claim if succeeds { is_index(result, criteria) }
+
+  var positions = Map<Text, Size>()
+  for at, criterion in criteria {
+    invariant is_index(positions, criteria[..at])
+
+    if positions.has(criterion.name) { fail :repeated_criterion(criterion.name) }
+    positions[criterion.name] = at
+  }
+
+  positions
+}
+
+pub spec fn is_index(positions: Map<Text, Size>, criteria: [Criterion]) -> Bool {
+  (every name, at in positions { at < criteria.size and criteria[at].name == name })
+    and every at, criterion in criteria { positions.get(criterion.name) == at }
+}
+
 pub fn first_repeat(names: [Text]) -> Text? {
   claim (result is none) == rules.are_distinct(names)
   claim if result is some(name) { rules.is_repeated(names, name) }

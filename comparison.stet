@@ -2,6 +2,7 @@
 
 import ./boundary { Boundary }
 import ./criterion { Amount, Criterion }
+import ./placement { PlacedVetoGaps }
 import ./points { are_exact }
 import ./rules
 import ./share { Share }
@@ -22,11 +23,11 @@ pub fn compare(
   points: [Int],
   scores: [Amount],
   boundary: Boundary,
-  own_gaps: [Amount?],
+  own_veto_gaps: PlacedVetoGaps,
 ) -> Comparison {
   require scores.size == criteria.size, boundary.profile.size == criteria.size
   proved require rules.are_sound(criteria), are_exact(points, criteria)
-  proved require vote.are_placed(own_gaps, criteria, boundary.veto_gaps)
+  proved require own_veto_gaps.stand_for(criteria, boundary.veto_gaps)
   claim result.category == boundary.category
   claim result.item.is_true_of(criteria, boundary.veto_gaps, scores, boundary.profile)
   claim result.profile.is_true_of(criteria, [], boundary.profile, scores)
@@ -35,14 +36,7 @@ pub fn compare(
   // stricter boundary would help the item.
   Comparison {
     category: boundary.category,
-    item: vote.hold(
-      criteria,
-      points,
-      scores,
-      boundary.profile,
-      own_gaps,
-      proof_only(boundary.veto_gaps),
-    ),
+    item: vote.hold(criteria, points, scores, boundary.profile, own_veto_gaps),
     profile: vote.hold(criteria, points, boundary.profile, scores),
   }
 }

@@ -39,12 +39,12 @@ internal fn Criterion.stance(
   proved require rules.is_sound(self)
 
   shortfall = @shortfall(score, reference)
-  if (own_gap else @veto_gap) is some(gap) and shortfall >= gap.units { return :vetoes }
   if shortfall <= @margin.units { return :agrees }
   if @preference_gap is some(gap) and shortfall < gap.units {
     return :partly_agrees(share.reduced(Int(gap.units - shortfall), @span()))
   }
 
+  if (own_gap else @veto_gap) is some(gap) and shortfall >= gap.units { return :vetoes }
   :objects
 }
 

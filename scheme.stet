@@ -3,12 +3,12 @@
 part scheme_proofs
 
 import ./boundary { Boundary }
-import ./checks { check_criteria, check_profiles, first_repeat }
+import ./checks { check_criteria, check_profiles, first_repeat, index_criteria }
 import ./comparison { Comparison, compare }
 import ./criterion { Amount, Criterion }
 import ./grade { Category, Grade }
 import ./ordering
-import ./placement { place_all_gaps }
+import ./placement { PlacedVetoGaps, place_all_veto_gaps }
 import ./points { allot, are_exact }
 import ./refusals { InvalidScheme, WrongScoreCount }
 import ./rules
@@ -24,16 +24,15 @@ pub type Scheme {
   pub readonly level: Share,
   // Each criterion's weight, in the points that votes are counted in.
   points: List<Int>,
-  // Each boundary's own veto gaps, in the order of the criteria, so that grading looks up no names.
-  // The list is empty for a boundary that has none.
-  own_gaps: List<List<Amount?>>,
+  // One for each boundary.
+  own_veto_gaps: List<PlacedVetoGaps>,
 }
   claim rules.are_sound(@criteria) and rules.are_ordered(@criteria, @boundaries)
   claim rules.are_distinct(@criteria.map(criterion => criterion.name))
   claim are_exact(@points, @criteria)
-  claim @own_gaps.size == @boundaries.size
+  claim @own_veto_gaps.size == @boundaries.size
   claim every at, boundary in @boundaries {
-    vote.are_placed(@own_gaps[at], @criteria, boundary.veto_gaps)
+    @own_veto_gaps[at].stand_for(@criteria, boundary.veto_gaps)
   }
   claim @level.part > 0
   claim @categories.size == @boundaries.size + 1
@@ -77,20 +76,17 @@ pub fn Scheme.new(
   check_profiles(criteria, boundaries)
 
   // A grade refers to criteria and categories by name, so a repeated one would be ambiguous.
-  if first_repeat(criteria.map(criterion => criterion.name)) is some(name) {
-    fail :repeated_criterion(name)
-  }
-
+  positions = index_criteria(criteria)
   names = [lowest] + boundaries.map(boundary => boundary.category)
   if first_repeat(names) is some(name) { fail :repeated_category(name) }
 
   // At 0, an item would clear a boundary with nothing in its favor.
   if level.part == 0 { fail :zero_level }
 
-  own_gaps = place_all_gaps(criteria, boundaries)
+  own_veto_gaps = place_all_veto_gaps(criteria, positions, boundaries)
   points = allot(criteria) else fail :too_fine
   categories = List.filled_by(names.size, rank => Category { rank, name: names[rank] })
-  Scheme { criteria, categories, boundaries, level, points, own_gaps }
+  Scheme { criteria, categories, boundaries, level, points, own_veto_gaps }
 }
 
 // Grades one item, given its score on each criterion, in the order of the criteria.
@@ -127,7 +123,7 @@ pub fn Scheme.grade(self, scores: [Amount]) -> Grade fails WrongScoreCount uses 
 
   comparisons = List.filled_by(
     @boundaries.size,
-    at => compare(@criteria, @points, scores, @boundaries[at], @own_gaps[at]),
+    at => compare(@criteria, @points, scores, @boundaries[at], @own_veto_gaps[at]),
   )
   prove every level: Share {
     rules.is_cautious_rank(self, scores, level, comparison.cautious_rank(comparisons, level))

@@ -5,6 +5,7 @@ part vote_proofs
 import ./boundary { VetoGap }
 import ./criterion { Amount, Criterion }
 import ./ordering
+import ./placement { PlacedVetoGaps }
 import ./points { are_exact }
 import ./rules { Fraction }
 import ./share { Share }
@@ -40,21 +41,22 @@ internal fn Vote.highest_level(self) -> Share {
   if @vetoes.is_empty() { @agreement } else { share.zero }
 }
 
-// Votes on "`scores` is at least as good as `reference`". `own_gaps` has a boundary's own veto gaps
-// in the order of the criteria, or is empty if there are none. `own` is the same gaps by name,
-// which is how the rules have them.
+// Votes on "`scores` is at least as good as `reference`". Each of `own_veto_gaps` takes the place
+// of its criterion's veto gap.
 pub fn hold(
   criteria: [Criterion],
   points: [Int],
   scores: [Amount],
   reference: [Amount],
-  own_gaps: [Amount?] = [],
-  own: ProofOnly<List<VetoGap>> = no_gaps(),
+  own_veto_gaps: PlacedVetoGaps = PlacedVetoGaps { by_position: [] },
 ) -> Vote {
   require scores.size == criteria.size, reference.size == criteria.size
   proved require rules.are_sound(criteria), are_exact(points, criteria)
-  proved require are_placed(own_gaps, criteria, own)
-  claim result.is_true_of(criteria, own, scores, reference)
+  claim every own: List<VetoGap> {
+    if own_veto_gaps.stand_for(criteria, own) {
+      result.is_true_of(criteria, own, scores, reference)
+    }
+  }
 
   // Whatever the rules say, no criterion is left out or counted twice, and a veto is a vote
   // against.
@@ -82,13 +84,15 @@ pub fn hold(
       == rules.names(criteria, at, i => rules.agrees(criteria, scores, reference, i))
     invariant against
       == rules.names(criteria, at, i => rules.objects(criteria, scores, reference, i))
-    invariant vetoes
-      == rules.names(criteria, at, i => rules.vetoes(criteria, own, scores, reference, i))
+    invariant every own: List<VetoGap> {
+      if own_veto_gaps.stand_for(criteria, own) {
+        vetoes == rules.names(criteria, at, i => rules.vetoes(criteria, own, scores, reference, i))
+      }
+    }
 
     spec before = given
     total += points[at]
-    own_gap = if own_gaps.is_empty() { none } else { own_gaps[at] }
-    match criterion.stance(scores[at], reference[at], own_gap) {
+    match criterion.stance(scores[at], reference[at], own_veto_gaps.get(at)) {
       :agrees => {
         in_favor.push(criterion.name)
         given += points[at]
@@ -114,17 +118,6 @@ pub fn hold(
   spec weight = rules.given_weight(criteria, scores, reference, criteria.size)
   proof reducing_keeps_worth(agreement, given, weight, total, rules.total_weight(criteria))
   Vote { agreement, in_favor, partly_in_favor, against, vetoes }
-}
-
-fn no_gaps() -> ProofOnly<List<VetoGap>> { proof_only([]) }
-
-// Whether `placed` has the gaps in `own`, each at the position of a criterion that allows it.
-pub spec fn are_placed(placed: [Amount?], criteria: [Criterion], own: [VetoGap]) -> Bool {
-  if placed.size == 0 { return own.size == 0 }
-  placed.size == criteria.size and every at, criterion in criteria {
-    placed[at] == rules.own_gap(own, criterion.name)
-      and if placed[at] is some(gap) { rules.allows_veto_gap(criterion, gap) }
-  }
 }
 
 // Whether this is the vote that the rules give on "`a` is at least as good as `b`".
