@@ -28,9 +28,7 @@ pub fn compare(
   require scores.size == criteria.size, boundary.profile.size == criteria.size
   proved require rules.are_sound(criteria), are_exact(points, criteria)
   proved require own_veto_gaps.stand_for(criteria, boundary.veto_gaps)
-  claim result.category == boundary.category
-  claim result.item.is_true_of(criteria, boundary.veto_gaps, scores, boundary.profile)
-  claim result.profile.is_true_of(criteria, [], boundary.profile, scores)
+  claim result.is_true_of(criteria, boundary, scores)
 
   // The profile's vote keeps the criteria's gaps. A smaller one would veto the profile sooner, so a
   // stricter boundary would help the item.
@@ -61,6 +59,18 @@ pub fn cautious_rank(comparisons: [Comparison], level: Share) -> Size {
 pub fn generous_rank(comparisons: [Comparison], level: Share) -> Size {
   comparisons.find_where(comparison => comparison.outcome(level) is :fell_short | :vetoed)
     else comparisons.size
+}
+
+// Whether these are the two votes that the rules give an item at this boundary.
+internal spec fn Comparison.is_true_of(
+  self,
+  criteria: [Criterion],
+  boundary: Boundary,
+  scores: [Amount],
+) -> Bool {
+  @category == boundary.category
+    and @item.is_true_of(criteria, boundary.veto_gaps, scores, boundary.profile)
+    and @profile.is_true_of(criteria, rules.no_own_veto_gaps(), boundary.profile, scores)
 }
 
 // From each boundary to any higher one, the item's agreement can only fall, and the profile's vote

@@ -268,7 +268,7 @@ proof fn weight_reaches_down(scheme: Scheme, scores: [Amount], boundary: Size) {
 
   if boundary > 0 {
     low = scheme.boundaries[boundary - 1].profile
-    ordering.wider_lead(criteria, scores, high, criteria, scores, low, [])
+    ordering.wider_lead(criteria, scores, high, criteria, scores, low, rules.no_own_veto_gaps())
     weight_reaches_down(scheme, scores, boundary - 1)
   }
 }

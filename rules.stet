@@ -48,8 +48,11 @@ pub spec fn own_gap(own: [VetoGap], name: Text) -> Amount? {
   found.gap
 }
 
-// The veto gap that applies to a criterion. Here and below, `own` is the boundary's own gaps in an
-// item's vote, and is empty in a profile's.
+// What a profile's vote has in place of its boundary's own veto gaps. It uses the criteria's alone.
+pub spec fn no_own_veto_gaps() -> [VetoGap] { [] }
+
+// The veto gap that applies to a criterion. Here and below, `own` is the boundary's own veto gaps
+// in an item's vote, and `no_own_veto_gaps()` in a profile's.
 pub spec fn veto_gap(criterion: Criterion, own: [VetoGap]) -> Amount? {
   if own_gap(own, criterion.name) is some(gap) { gap } else { criterion.veto_gap }
 }
@@ -246,7 +249,7 @@ pub spec fn stops(scheme: Scheme, scores: [Amount], level: Share, boundary: Int)
   if not (0 <= boundary < scheme.boundaries.size) { return false }
   profile = scheme.boundaries[boundary].profile
   is_vetoed_at(scheme, scores, boundary)
-    or (outranks(scheme.criteria, [], profile, scores, level)
+    or (outranks(scheme.criteria, no_own_veto_gaps(), profile, scores, level)
       and not clears(scheme, scores, level, boundary))
 }
 

@@ -153,8 +153,6 @@ pub spec fn Scheme.are_categories(
 // Whether these are the true comparisons of an item with each boundary.
 pub spec fn Scheme.explains(self, comparisons: [Comparison], scores: [Amount]) -> Bool {
   comparisons.size == @boundaries.size and every at, boundary in @boundaries {
-    comparisons[at].category == boundary.category
-      and comparisons[at].item.is_true_of(@criteria, boundary.veto_gaps, scores, boundary.profile)
-      and comparisons[at].profile.is_true_of(@criteria, [], boundary.profile, scores)
+    comparisons[at].is_true_of(@criteria, boundary, scores)
   }
 }

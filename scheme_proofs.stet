@@ -13,6 +13,7 @@ proof fn ranks_by_the_rules(
   claim rules.is_cautious_rank(scheme, scores, level, comparison.cautious_rank(comparisons, level))
   claim rules.is_generous_rank(scheme, scores, level, comparison.generous_rank(comparisons, level))
 
+  criteria = scheme.criteria
   prove every at, each in comparisons {
     (each.outcome(level) == :cleared) == rules.clears(scheme, scores, level, at)
       and (each.outcome(level) is :fell_short | :vetoed) == rules.stops(scheme, scores, level, at)
@@ -20,10 +21,17 @@ proof fn ranks_by_the_rules(
     (profile, own) = (scheme.boundaries[at].profile, scheme.boundaries[at].veto_gaps)
 
     // Whether the item cleared the boundary depends on its own vote.
-    vote.passes_by_the_rules(each.item, scheme.criteria, own, scores, profile, level)
+    vote.passes_by_the_rules(each.item, criteria, own, scores, profile, level)
 
     // Whether the item fell short depends on the profile's vote too.
-    vote.passes_by_the_rules(each.profile, scheme.criteria, [], profile, scores, level)
+    vote.passes_by_the_rules(
+      each.profile,
+      criteria,
+      rules.no_own_veto_gaps(),
+      profile,
+      scores,
+      level,
+    )
   }
 }
 
@@ -37,21 +45,18 @@ proof fn comparisons_are_in_order(scheme: Scheme, scores: [Amount], comparisons:
   } by {
     (below, above) = (comparisons[lower], comparisons[upper])
     (low, high) = (scheme.boundaries[lower].profile, scheme.boundaries[upper].profile)
-    (low_own, high_own) = (scheme.boundaries[lower].veto_gaps, scheme.boundaries[upper].veto_gaps)
     ordering.profiles_rise(criteria, scheme.boundaries, lower, upper)
-    vote.wider_lead_is_no_weaker(
-      criteria, above.item, high_own, scores, high, below.item, low_own, scores, low,
-    )
-    vote.wider_lead_is_no_weaker(
-      criteria,
-      below.profile,
-      [],
-      low,
-      scores,
-      above.profile,
-      [],
-      high,
-      scores,
-    )
+
+    // The item gets at least as much weight against the lower profile.
+    ordering.wider_lead(criteria, scores, high, criteria, scores, low, rules.no_own_veto_gaps())
+    against_high = rules.given_weight(criteria, scores, high, criteria.size)
+    against_low = rules.given_weight(criteria, scores, low, criteria.size)
+    vote.agreement_follows_weight(criteria, above.item, against_high, below.item, against_low)
+
+    // The higher profile gets at least as much against the item, and no more vetoes.
+    ordering.wider_lead(criteria, low, scores, criteria, high, scores, rules.no_own_veto_gaps())
+    for_low = rules.given_weight(criteria, low, scores, criteria.size)
+    for_high = rules.given_weight(criteria, high, scores, criteria.size)
+    vote.agreement_follows_weight(criteria, below.profile, for_low, above.profile, for_high)
   }
 }

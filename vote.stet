@@ -128,13 +128,17 @@ pub spec fn Vote.is_true_of(
   a: [Amount],
   b: [Amount],
 ) -> Bool {
-  given = rules.given_weight(criteria, a, b, criteria.size)
-  @agreement.part * rules.total_weight(criteria) * given.whole == given.part * @agreement.whole
+  @was_given(rules.given_weight(criteria, a, b, criteria.size), criteria)
     and @in_favor == rules.names(criteria, criteria.size, i => rules.agrees(criteria, a, b, i))
     and are_the_partial_supports(@partly_in_favor, criteria, a, b, criteria.size)
     and @against == rules.names(criteria, criteria.size, i => rules.objects(criteria, a, b, i))
     and @vetoes == rules.names(criteria, criteria.size, i => rules.vetoes(criteria, own, a, b, i))
     and (@vetoes.size > 0) == rules.is_vetoed(criteria, own, a, b)
+}
+
+// Whether this vote's agreement is exactly this much of the criteria's total weight.
+spec fn Vote.was_given(self, weight: Fraction, criteria: [Criterion]) -> Bool {
+  @agreement.part * rules.total_weight(criteria) * weight.whole == weight.part * @agreement.whole
 }
 
 // Whether these are the criteria that partly agree, among the first `count`, with their fractions.

@@ -98,28 +98,18 @@ pub proof fn passes_by_the_rules(
   claim vote.passes(level) == rules.outranks(criteria, own, a, b, level)
 }
 
-// A wider lead has at least as much agreement, but its vetoes only compare under the same gaps.
-pub proof fn wider_lead_is_no_weaker(
+// A vote that's given at least as much weight has at least as much agreement.
+pub proof fn agreement_follows_weight(
   criteria: [Criterion],
   weak: Vote,
-  weak_own: [VetoGap],
-  a: [Amount],
-  b: [Amount],
+  less: Fraction,
   strong: Vote,
-  strong_own: [VetoGap],
-  higher_a: [Amount],
-  lower_b: [Amount],
+  more: Fraction,
 ) {
-  require rules.are_sound(criteria)
-  require weak.is_true_of(criteria, weak_own, a, b)
-  require strong.is_true_of(criteria, strong_own, higher_a, lower_b)
-  require rules.dominates(criteria, higher_a, a), rules.dominates(criteria, b, lower_b)
+  require rules.are_sound(criteria), less.whole > 0, more.whole > 0, less.is_at_most(more)
+  require weak.was_given(less, criteria), strong.was_given(more, criteria)
   claim not rules.is_below(strong.agreement, weak.agreement)
-  claim if strong_own == weak_own { strong.is_no_weaker(weak) }
 
-  less = rules.given_weight(criteria, a, b, criteria.size)
-  more = rules.given_weight(criteria, higher_a, lower_b, criteria.size)
-  ordering.wider_lead(criteria, a, b, criteria, higher_a, lower_b, weak_own)
   ordering.order_is_transitive(as_weight(weak.agreement, criteria), less, more)
 }
 
