@@ -5,72 +5,128 @@ import ./criterion { Amount, Criterion }
 import ./rules { Fraction }
 import ./share { Share }
 
-// Raising one side of a vote, lowering the other and widening the gaps can only help it pass.
-pub proof fn wider_lead(
+// This and the next two are about the vote on "`a` is at least as good as `b`".
+pub proof fn better_scores_help(
   criteria: [Criterion],
   a: [Amount],
+  better_a: [Amount],
   b: [Amount],
-  wider: [Criterion],
-  higher_a: [Amount],
-  lower_b: [Amount],
-  own: [VetoGap],
 ) {
-  require rules.are_sound(criteria), rules.widens(wider, criteria)
-  require rules.dominates(criteria, higher_a, a), rules.dominates(criteria, b, lower_b)
+  require rules.are_sound(criteria), rules.dominates(criteria, better_a, a), b.size == criteria.size
 
-  spec less = rules.given_weight(criteria, a, b, criteria.size)
-  spec more = rules.given_weight(wider, higher_a, lower_b, criteria.size)
-  claim less.is_at_most(more)
-  claim if rules.is_vetoed(wider, own, higher_a, lower_b) { rules.is_vetoed(criteria, own, a, b) }
-  claim every level: Share {
-    if rules.has_the_weight(criteria, a, b, level) {
-      rules.has_the_weight(wider, higher_a, lower_b, level)
-    }
-  }
+  spec before = Question { criteria, a, b }
+  spec after = Question { ..before, a: better_a }
+  claim after.fares_no_worse(before)
 
-  more_is_given(criteria, a, b, wider, higher_a, lower_b, criteria.size)
+  easier_fares_no_worse(after, before)
 }
 
-proof fn more_is_given(
+pub proof fn worse_reference_helps(
   criteria: [Criterion],
   a: [Amount],
   b: [Amount],
-  wider: [Criterion],
-  higher_a: [Amount],
-  lower_b: [Amount],
-  count: Int,
+  worse_b: [Amount],
 ) {
-  require rules.are_sound(criteria), rules.widens(wider, criteria), 0 <= count <= criteria.size
-  require rules.dominates(criteria, higher_a, a), rules.dominates(criteria, b, lower_b)
+  require rules.are_sound(criteria), rules.dominates(criteria, b, worse_b), a.size == criteria.size
 
-  spec less = rules.given_weight(criteria, a, b, count)
-  claim less.is_at_most(rules.given_weight(wider, higher_a, lower_b, count))
-  claim rules.total_weight(wider[..count]) == rules.total_weight(criteria[..count])
+  spec before = Question { criteria, a, b }
+  spec after = Question { ..before, b: worse_b }
+  claim after.fares_no_worse(before)
+
+  easier_fares_no_worse(after, before)
+}
+
+pub proof fn wider_preference_gaps_help(
+  criteria: [Criterion],
+  wider: [Criterion],
+  a: [Amount],
+  b: [Amount],
+) {
+  require rules.are_sound(criteria), rules.widens(wider, criteria)
+  require a.size == criteria.size, b.size == criteria.size
+
+  spec before = Question { criteria, a, b }
+  spec after = Question { ..before, criteria: wider }
+  claim after.fares_no_worse(before)
+
+  easier_fares_no_worse(after, before)
+}
+
+// What the criteria vote on: whether `a` is at least as good as `b`.
+spec data Question { criteria: List<Criterion>, a: List<Amount>, b: List<Amount> }
+
+spec fn Question.given_weight(self, count: Int) -> Fraction {
+  rules.given_weight(@criteria, @a, @b, count)
+}
+
+spec fn Question.reaches(self, level: Share) -> Bool {
+  rules.has_the_weight(@criteria, @a, @b, level)
+}
+
+// Whether this question gets at least the other's weight, reaches each level that the other does,
+// and is only vetoed if the other is.
+spec fn Question.fares_no_worse(self, other: Question) -> Bool {
+  other.given_weight(other.criteria.size).is_at_most(@given_weight(@criteria.size))
+    and (every level: Share {
+      if other.reaches(level) { @reaches(level) }
+    })
+    and every own: List<VetoGap> {
+      if rules.is_vetoed(@criteria, own, @a, @b) {
+        rules.is_vetoed(other.criteria, own, other.a, other.b)
+      }
+    }
+}
+
+// This allows all three changes at once, so that they can share one induction.
+spec fn Question.is_no_harder(self, other: Question) -> Bool {
+  rules.widens(@criteria, other.criteria)
+    and rules.dominates(other.criteria, @a, other.a)
+    and rules.dominates(other.criteria, other.b, @b)
+}
+
+proof fn easier_fares_no_worse(easy: Question, hard: Question) {
+  require rules.are_sound(hard.criteria), easy.is_no_harder(hard)
+  claim easy.fares_no_worse(hard)
+
+  count = hard.criteria.size
+  more_is_given(easy, hard, count)
+  prove every level: Share {
+    if hard.reaches(level) { easy.reaches(level) }
+  } by {
+    needed = Fraction { part: level.part * rules.total_weight(hard.criteria), whole: level.whole }
+    order_is_transitive(needed, hard.given_weight(count), easy.given_weight(count))
+  }
+}
+
+proof fn more_is_given(easy: Question, hard: Question, count: Int) {
+  require rules.are_sound(hard.criteria), easy.is_no_harder(hard), 0 <= count <= hard.criteria.size
+  claim hard.given_weight(count).is_at_most(easy.given_weight(count))
+  claim rules.total_weight(easy.criteria[..count]) == rules.total_weight(hard.criteria[..count])
 
   if count > 0 {
     last = count - 1
-    more_is_given(criteria, a, b, wider, higher_a, lower_b, last)
+    more_is_given(easy, hard, last)
     more_support(
-      criteria[last].margin.units,
-      rules.preference_gap(criteria[last]),
-      rules.worse_by(criteria[last], a[last], b[last]),
-      rules.preference_gap(wider[last]),
-      rules.worse_by(wider[last], higher_a[last], lower_b[last]),
+      hard.criteria[last].margin.units,
+      rules.preference_gap(hard.criteria[last]),
+      rules.worse_by(hard.criteria[last], hard.a[last], hard.b[last]),
+      rules.preference_gap(easy.criteria[last]),
+      rules.worse_by(easy.criteria[last], easy.a[last], easy.b[last]),
     )
     adding_keeps_order(
-      rules.given_weight(criteria, a, b, last),
-      rules.given_weight(wider, higher_a, lower_b, last),
-      criteria[last].weight.units,
-      rules.support(criteria, a, b, last),
-      rules.support(wider, higher_a, lower_b, last),
+      hard.given_weight(last),
+      easy.given_weight(last),
+      hard.criteria[last].weight.units,
+      rules.support(hard.criteria, hard.a, hard.b, last),
+      rules.support(easy.criteria, easy.a, easy.b, last),
     )
   }
 }
 
-// A smaller shortfall, or a wider gap, leaves a larger fraction of the weight.
-proof fn more_support(margin: Int, gap: Int, shortfall: Int, wider_gap: Int, smaller: Int) {
-  claim if margin < smaller <= shortfall < gap <= wider_gap {
-    (gap - shortfall) * (wider_gap - margin) <= (wider_gap - smaller) * (gap - margin)
+// A smaller shortfall, or a wider preference gap, leaves a larger fraction of the weight.
+proof fn more_support(margin: Int, preference: Int, shortfall: Int, wider: Int, smaller: Int) {
+  claim if margin < smaller <= shortfall < preference <= wider {
+    (preference - shortfall) * (wider - margin) <= (wider - smaller) * (preference - margin)
   }
 }
 

@@ -40,8 +40,8 @@ pub proof fn improving_never_lowers(scheme: Scheme, before: [Amount], after: [Am
       })
   } by {
     (criteria, profile) = (scheme.criteria, boundary.profile)
-    ordering.wider_lead(criteria, before, profile, criteria, after, profile, boundary.veto_gaps)
-    ordering.wider_lead(criteria, profile, after, criteria, profile, before, [])
+    ordering.better_scores_help(criteria, before, after, profile)
+    ordering.worse_reference_helps(criteria, profile, after, before)
   }
 }
 
@@ -56,8 +56,7 @@ pub proof fn widening_never_lowers_cautious(scheme: Scheme, wider: Scheme, score
       rules.clears(wider, scores, wider.level, at)
     }
   } by {
-    (profile, own) = (boundary.profile, boundary.veto_gaps)
-    ordering.wider_lead(scheme.criteria, scores, profile, wider.criteria, scores, profile, own)
+    ordering.wider_preference_gaps_help(scheme.criteria, wider.criteria, scores, boundary.profile)
   }
 }
 
@@ -268,7 +267,7 @@ proof fn weight_reaches_down(scheme: Scheme, scores: [Amount], boundary: Size) {
 
   if boundary > 0 {
     low = scheme.boundaries[boundary - 1].profile
-    ordering.wider_lead(criteria, scores, high, criteria, scores, low, rules.no_own_veto_gaps())
+    ordering.worse_reference_helps(criteria, scores, high, low)
     weight_reaches_down(scheme, scores, boundary - 1)
   }
 }

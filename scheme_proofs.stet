@@ -48,13 +48,13 @@ proof fn comparisons_are_in_order(scheme: Scheme, scores: [Amount], comparisons:
     ordering.profiles_rise(criteria, scheme.boundaries, lower, upper)
 
     // The item gets at least as much weight against the lower profile.
-    ordering.wider_lead(criteria, scores, high, criteria, scores, low, rules.no_own_veto_gaps())
+    ordering.worse_reference_helps(criteria, scores, high, low)
     against_high = rules.given_weight(criteria, scores, high, criteria.size)
     against_low = rules.given_weight(criteria, scores, low, criteria.size)
     vote.agreement_follows_weight(criteria, above.item, against_high, below.item, against_low)
 
     // The higher profile gets at least as much against the item, and no more vetoes.
-    ordering.wider_lead(criteria, low, scores, criteria, high, scores, rules.no_own_veto_gaps())
+    ordering.better_scores_help(criteria, low, high, scores)
     for_low = rules.given_weight(criteria, low, scores, criteria.size)
     for_high = rules.given_weight(criteria, high, scores, criteria.size)
     vote.agreement_follows_weight(criteria, below.profile, for_low, above.profile, for_high)
