@@ -49,7 +49,7 @@ proof fn band_is_right(
   cleared: Int,
   unopposed: Int,
 ) {
-  require comparison.are_in_order(comparisons), is_first_veto(comparisons, open)
+  require comparison.only_get_harder(comparisons), is_first_veto(comparisons, open)
   require 0 <= cleared <= open, 0 <= unopposed <= open
   require every at in cleared..open { band.above.reaches(comparisons[at].item.agreement) }
   require every at in 0..unopposed { band.above.reaches(comparisons[at].profile.highest_level()) }

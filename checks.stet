@@ -35,7 +35,7 @@ pub fn check_criteria(criteria: [Criterion]) fails InvalidScheme {
 
 // If profiles crossed, an item could clear one boundary while a lower one vetoes it.
 pub fn check_profiles(criteria: [Criterion], boundaries: [Boundary]) fails InvalidScheme {
-  claim succeeds == rules.are_ordered(criteria, boundaries)
+  claim succeeds == rules.have_rising_profiles(criteria, boundaries)
 
   for boundary in boundaries {
     if boundary.profile.size != criteria.size { fail :wrong_profile_size(boundary.category) }

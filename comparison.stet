@@ -30,8 +30,8 @@ pub fn compare(
   proved require own_veto_gaps.stand_for(criteria, boundary.veto_gaps)
   claim result.is_true_of(criteria, boundary, scores)
 
-  // The profile's vote keeps the criteria's gaps. A smaller one would veto the profile sooner, so a
-  // stricter boundary would help the item.
+  // The profile's vote keeps the criteria's veto gaps. A smaller one would veto the profile sooner,
+  // so a stricter boundary would help the item.
   Comparison {
     category: boundary.category,
     item: vote.hold(criteria, points, scores, boundary.profile, own_veto_gaps),
@@ -75,14 +75,14 @@ internal spec fn Comparison.is_true_of(
 
 // From each boundary to any higher one, the item's agreement can only fall, and the profile's vote
 // can only strengthen. The item's vetoes are in no order, since each boundary can have its own
-// gaps.
-pub spec fn are_in_order(comparisons: [Comparison]) -> Bool {
+// veto gaps.
+pub spec fn only_get_harder(comparisons: [Comparison]) -> Bool {
   every upper in 0..comparisons.size {
-    every lower in 0..upper { is_below(comparisons[lower], comparisons[upper]) }
+    every lower in 0..upper { is_no_harder(comparisons[lower], comparisons[upper]) }
   }
 }
 
-pub spec fn is_below(lower: Comparison, upper: Comparison) -> Bool {
-  not rules.is_below(lower.item.agreement, upper.item.agreement)
+pub spec fn is_no_harder(lower: Comparison, upper: Comparison) -> Bool {
+  not rules.is_smaller(lower.item.agreement, upper.item.agreement)
     and upper.profile.is_no_weaker(lower.profile)
 }

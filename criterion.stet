@@ -29,22 +29,22 @@ pub data Criterion {
 internal type Stance = agrees | partly_agrees(Share) | objects | vetoes
 
 // Says what this criterion makes of the statement "`score` is at least as good as `reference`".
-// `own_gap` is a boundary's veto gap, which takes the place of the criterion's.
+// `own_veto_gap` is a boundary's veto gap, which takes the place of the criterion's.
 internal fn Criterion.stance(
   self,
   score: Amount,
   reference: Amount,
-  own_gap: Amount? = none,
+  own_veto_gap: Amount? = none,
 ) -> Stance {
   proved require rules.is_sound(self)
 
   shortfall = @shortfall(score, reference)
   if shortfall <= @margin.units { return :agrees }
-  if @preference_gap is some(gap) and shortfall < gap.units {
-    return :partly_agrees(share.reduced(Int(gap.units - shortfall), @span()))
+  if @preference_gap is some(preference) and shortfall < preference.units {
+    return :partly_agrees(share.reduced(Int(preference.units - shortfall), @span()))
   }
 
-  if (own_gap else @veto_gap) is some(gap) and shortfall >= gap.units { return :vetoes }
+  if (own_veto_gap else @veto_gap) is some(veto) and shortfall >= veto.units { return :vetoes }
   :objects
 }
 

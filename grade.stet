@@ -29,7 +29,7 @@ pub data Band { above: Share, up_to: Share, cautious: Category, generous: Catego
 
 // A band includes its upper end, but not its lower one.
 pub fn Band.has(self, level: Share) -> Bool {
-  claim result == (rules.is_below(@above, level) and not rules.is_below(@up_to, level))
+  claim result == (rules.is_smaller(@above, level) and not rules.is_smaller(@up_to, level))
 
   @up_to.reaches(level) and not @above.reaches(level)
 }
@@ -40,7 +40,7 @@ pub fn from_comparisons(
   level: Share,
 ) -> Grade {
   require categories.size == comparisons.size + 1
-  proved require comparison.are_in_order(comparisons)
+  proved require comparison.only_get_harder(comparisons)
 
   Grade {
     cautious: categories[comparison.cautious_rank(comparisons, level)],
@@ -55,7 +55,7 @@ pub fn from_comparisons(
 // all. That matters, since there can be as many bands as votes.
 fn find_bands(comparisons: [Comparison], categories: [Category]) -> List<Band> {
   require categories.size == comparisons.size + 1
-  proved require comparison.are_in_order(comparisons)
+  proved require comparison.only_get_harder(comparisons)
   claim are_chained(result) and result.last() is some(last) and last.up_to.reaches(share.one)
   claim every band in result { band.is_right(comparisons, categories) }
 

@@ -78,14 +78,14 @@ spec fn Question.fares_no_worse(self, other: Question) -> Bool {
 }
 
 // This allows all three changes at once, so that they can share one induction.
-spec fn Question.is_no_harder(self, other: Question) -> Bool {
+spec fn Question.is_as_easy_as(self, other: Question) -> Bool {
   rules.widens(@criteria, other.criteria)
     and rules.dominates(other.criteria, @a, other.a)
     and rules.dominates(other.criteria, other.b, @b)
 }
 
 proof fn easier_fares_no_worse(easy: Question, hard: Question) {
-  require rules.are_sound(hard.criteria), easy.is_no_harder(hard)
+  require rules.are_sound(hard.criteria), easy.is_as_easy_as(hard)
   claim easy.fares_no_worse(hard)
 
   count = hard.criteria.size
@@ -99,7 +99,7 @@ proof fn easier_fares_no_worse(easy: Question, hard: Question) {
 }
 
 proof fn more_is_given(easy: Question, hard: Question, count: Int) {
-  require rules.are_sound(hard.criteria), easy.is_no_harder(hard), 0 <= count <= hard.criteria.size
+  require rules.are_sound(hard.criteria), easy.is_as_easy_as(hard), 0 <= count <= hard.criteria.size
   claim hard.given_weight(count).is_at_most(easy.given_weight(count))
   claim rules.total_weight(easy.criteria[..count]) == rules.total_weight(hard.criteria[..count])
 
@@ -151,7 +151,7 @@ pub proof fn order_is_transitive(low: Fraction, middle: Fraction, high: Fraction
 
 // A scheme only compares each profile with the one before it.
 pub proof fn profiles_rise(criteria: [Criterion], boundaries: [Boundary], lower: Int, upper: Int) {
-  require rules.are_ordered(criteria, boundaries), 0 <= lower <= upper < boundaries.size
+  require rules.have_rising_profiles(criteria, boundaries), 0 <= lower <= upper < boundaries.size
   claim rules.dominates(criteria, boundaries[upper].profile, boundaries[lower].profile)
 
   if lower < upper { profiles_rise(criteria, boundaries, lower, upper - 1) }

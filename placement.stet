@@ -7,7 +7,7 @@ import ./criterion { Amount, Criterion }
 import ./refusals { InvalidScheme }
 import ./rules
 
-// A criterion whose position is past the end of the list has no gap here.
+// A criterion whose position is past the end of the list has no veto gap here.
 pub data PlacedVetoGaps { by_position: List<Amount?> }
 
 pub fn PlacedVetoGaps.get(self, at: Int) -> Amount? { try @by_position.get(at) }
@@ -19,8 +19,8 @@ pub fn place_all_veto_gaps(
   boundaries: [Boundary],
 ) -> List<PlacedVetoGaps> fails InvalidScheme {
   proved require checks.is_index(positions, criteria)
-  claim succeeds == every each in boundaries { rules.are_sound_gaps(criteria, each.veto_gaps) }
-  claim if fails fault { rules.has_gap_fault(criteria, boundaries, fault) }
+  claim succeeds == every each in boundaries { rules.are_sound_veto_gaps(criteria, each.veto_gaps) }
+  claim if fails fault { rules.has_own_veto_gap_fault(criteria, boundaries, fault) }
   claim if succeeds {
     result.size == boundaries.size
       and every at, each in boundaries { result[at].stand_for(criteria, each.veto_gaps) }
@@ -35,14 +35,14 @@ fn place_veto_gaps(
   boundary: Boundary,
 ) -> PlacedVetoGaps fails InvalidScheme {
   proved require checks.is_index(positions, criteria)
-  claim succeeds == rules.are_sound_gaps(criteria, boundary.veto_gaps)
-  claim if fails fault { rules.has_gap_fault(criteria, [boundary], fault) }
+  claim succeeds == rules.are_sound_veto_gaps(criteria, boundary.veto_gaps)
+  claim if fails fault { rules.has_own_veto_gap_fault(criteria, [boundary], fault) }
   claim if succeeds { result.stand_for(criteria, boundary.veto_gaps) }
 
   category = boundary.category
   var placed = PlacedVetoGaps { by_position: [] }
   for done, own in boundary.veto_gaps {
-    invariant rules.are_sound_gaps(criteria, boundary.veto_gaps[..done])
+    invariant rules.are_sound_veto_gaps(criteria, boundary.veto_gaps[..done])
     invariant placed.stand_for(criteria, boundary.veto_gaps[..done])
 
     // This is inside the loop so that a boundary with no gaps allocates nothing.
@@ -66,7 +66,7 @@ fn place_veto_gaps(
 // allows it.
 pub spec fn PlacedVetoGaps.stand_for(self, criteria: [Criterion], own: [VetoGap]) -> Bool {
   every at, criterion in criteria {
-    @get(at) == rules.own_gap(own, criterion.name)
+    @get(at) == rules.own_veto_gap(own, criterion.name)
       and if @get(at) is some(gap) { rules.allows_veto_gap(criterion, gap) }
   }
 }

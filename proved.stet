@@ -99,7 +99,7 @@ pub proof fn cautious_is_above_just_the_cleared(scheme: Scheme, scores: [Amount]
 }
 
 // If no boundary is stricter than one above it, no cleared boundary is ever skipped. That includes
-// every scheme whose boundaries have no gaps of their own.
+// every scheme whose boundaries have no veto gaps of their own.
 pub proof fn cautious_is_the_highest_cleared(scheme: Scheme, scores: [Amount], boundary: Size) {
   require scores.size == scheme.criteria.size, boundary < scheme.boundaries.size
 
@@ -240,7 +240,7 @@ pub proof fn each_level_is_in_one_band(scheme: Scheme, scores: [Amount], level: 
 }
 
 // The limit on fineness never turns away a committee that has no use for partial agreement.
-pub proof fn only_gaps_are_too_fine(criteria: [Criterion]) {
+pub proof fn only_preference_gaps_are_too_fine(criteria: [Criterion]) {
   require rules.are_sound(criteria)
   require every each in criteria { (each.preference_gap else each.margin) == each.margin }
   claim not rules.are_too_fine(criteria)

@@ -42,8 +42,8 @@ pub spec fn objects(criteria: [Criterion], a: [Amount], b: [Amount], at: Int) ->
   not agrees(criteria, a, b, at) and not partly_agrees(criteria, a, b, at)
 }
 
-// The gap that a boundary gives for this name, if any.
-pub spec fn own_gap(own: [VetoGap], name: Text) -> Amount? {
+// The veto gap that a boundary gives for this name, if any.
+pub spec fn own_veto_gap(own: [VetoGap], name: Text) -> Amount? {
   found = own.first_where(each => each.criterion == name) else return none
   found.gap
 }
@@ -54,7 +54,7 @@ pub spec fn no_own_veto_gaps() -> [VetoGap] { [] }
 // The veto gap that applies to a criterion. Here and below, `own` is the boundary's own veto gaps
 // in an item's vote, and `no_own_veto_gaps()` in a profile's.
 pub spec fn veto_gap(criterion: Criterion, own: [VetoGap]) -> Amount? {
-  if own_gap(own, criterion.name) is some(gap) { gap } else { criterion.veto_gap }
+  if own_veto_gap(own, criterion.name) is some(gap) { gap } else { criterion.veto_gap }
 }
 
 pub spec fn vetoes(
@@ -152,8 +152,8 @@ pub spec fn allows_veto_gap(criterion: Criterion, gap: Amount) -> Bool {
   gap > criterion.margin and gap.units >= preference_gap(criterion)
 }
 
-// Each of a boundary's own gaps is for a different criterion, and within that criterion's limits.
-pub spec fn are_sound_gaps(criteria: [Criterion], own: [VetoGap]) -> Bool {
+// Each of a boundary's own veto gaps is for a different criterion, which allows it.
+pub spec fn are_sound_veto_gaps(criteria: [Criterion], own: [VetoGap]) -> Bool {
   are_distinct(own.map(each => each.criterion)) and every each in own {
     any criterion in criteria {
       criterion.name == each.criterion and allows_veto_gap(criterion, each.gap)
@@ -226,7 +226,7 @@ pub spec fn tightens(criteria: [Criterion], stricter: [VetoGap], own: [VetoGap])
   }
 }
 
-pub spec fn are_ordered(criteria: [Criterion], boundaries: [Boundary]) -> Bool {
+pub spec fn have_rising_profiles(criteria: [Criterion], boundaries: [Boundary]) -> Bool {
   (every boundary in boundaries { boundary.profile.size == criteria.size })
     and every upper in 1..boundaries.size {
       dominates(criteria, boundaries[upper].profile, boundaries[upper - 1].profile)
@@ -264,7 +264,7 @@ pub spec fn is_generous_rank(scheme: Scheme, scores: [Amount], level: Share, ran
     and every boundary in 0..rank { not stops(scheme, scores, level, boundary) }
 }
 
-pub spec fn is_below(a: Share, b: Share) -> Bool { a.part * b.whole < b.part * a.whole }
+pub spec fn is_smaller(a: Share, b: Share) -> Bool { a.part * b.whole < b.part * a.whole }
 
 pub spec fn is_in_lowest_terms(part: Int, whole: Int) -> Bool {
   every factor in 2..=whole { part % factor != 0 or whole % factor != 0 }
@@ -310,7 +310,7 @@ pub spec fn has_fault(
     :boundary_veto_within_margin(_, _)
       | :boundary_veto_below_preference(_, _)
       | :unknown_criterion(_, _)
-      | :repeated_veto_gap(_, _) => has_gap_fault(criteria, boundaries, fault)
+      | :repeated_veto_gap(_, _) => has_own_veto_gap_fault(criteria, boundaries, fault)
     :zero_level => level.part == 0
   }
 }
@@ -339,21 +339,21 @@ pub spec fn has_criteria_fault(criteria: [Criterion], fault: InvalidScheme) -> B
 }
 
 // The same, for a fault in a boundary's own veto gaps.
-pub spec fn has_gap_fault(
+pub spec fn has_own_veto_gap_fault(
   criteria: [Criterion],
   boundaries: [Boundary],
   fault: InvalidScheme,
 ) -> Bool {
   match fault {
     :boundary_veto_within_margin(category, name) => any each in criteria {
-      each.name == name and gives_a_gap(boundaries, category, name, gap => gap <= each.margin)
+      each.name == name and gives_a_veto_gap(boundaries, category, name, gap => gap <= each.margin)
     }
     :boundary_veto_below_preference(category, name) => any each in criteria {
       each.name == name
         and each.preference_gap is some(preference)
-        and gives_a_gap(boundaries, category, name, gap => gap < preference)
+        and gives_a_veto_gap(boundaries, category, name, gap => gap < preference)
     }
-    :unknown_criterion(category, name) => gives_a_gap(boundaries, category, name, _ => true)
+    :unknown_criterion(category, name) => gives_a_veto_gap(boundaries, category, name, _ => true)
       and every each in criteria { each.name != name }
     :repeated_veto_gap(category, name) => any each in boundaries {
       each.category == category and is_repeated(each.veto_gaps.map(own => own.criterion), name)
@@ -363,7 +363,7 @@ pub spec fn has_gap_fault(
 }
 
 // Whether this category's boundary has a veto gap for this name, of a size that matches.
-spec fn gives_a_gap(
+spec fn gives_a_veto_gap(
   boundaries: [Boundary],
   category: Text,
   name: Text,

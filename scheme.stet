@@ -27,7 +27,7 @@ pub type Scheme {
   // One for each boundary.
   own_veto_gaps: List<PlacedVetoGaps>,
 }
-  claim rules.are_sound(@criteria) and rules.are_ordered(@criteria, @boundaries)
+  claim rules.are_sound(@criteria) and rules.have_rising_profiles(@criteria, @boundaries)
   claim rules.are_distinct(@criteria.map(criterion => criterion.name))
   claim are_exact(@points, @criteria)
   claim @own_veto_gaps.size == @boundaries.size
@@ -53,10 +53,10 @@ pub fn Scheme.new(
   claim succeeds
     == (rules.are_sound(old criteria)
       and not rules.are_too_fine(old criteria)
-      and rules.are_ordered(old criteria, old boundaries)
+      and rules.have_rising_profiles(old criteria, old boundaries)
       and rules.are_distinct((old criteria).map(criterion => criterion.name))
       and rules.are_distinct([old lowest] + (old boundaries).map(boundary => boundary.category))
-      and (every each in old boundaries { rules.are_sound_gaps(old criteria, each.veto_gaps) })
+      and (every each in old boundaries { rules.are_sound_veto_gaps(old criteria, each.veto_gaps) })
       and level.part > 0)
   claim if succeeds {
     result.criteria == old criteria
@@ -132,7 +132,7 @@ pub fn Scheme.grade(self, scores: [Amount]) -> Grade fails WrongScoreCount uses 
     ranks_by_the_rules(self, scores, comparisons, level)
   }
 
-  proof comparisons_are_in_order(self, scores, comparisons)
+  proof comparisons_only_get_harder(self, scores, comparisons)
   grade.from_comparisons(comparisons, @categories, @level)
 }
 

@@ -35,13 +35,19 @@ proof fn ranks_by_the_rules(
   }
 }
 
-proof fn comparisons_are_in_order(scheme: Scheme, scores: [Amount], comparisons: List<Comparison>) {
+proof fn comparisons_only_get_harder(
+  scheme: Scheme,
+  scores: [Amount],
+  comparisons: List<Comparison>,
+) {
   require scheme.explains(comparisons, scores), scores.size == scheme.criteria.size
-  claim comparison.are_in_order(comparisons)
+  claim comparison.only_get_harder(comparisons)
 
   criteria = scheme.criteria
   prove every upper in 0..comparisons.size {
-    every lower in 0..upper { comparison.is_below(comparisons[lower], comparisons[upper]) }
+    every lower in 0..upper {
+      comparison.is_no_harder(comparisons[lower], comparisons[upper])
+    }
   } by {
     (below, above) = (comparisons[lower], comparisons[upper])
     (low, high) = (scheme.boundaries[lower].profile, scheme.boundaries[upper].profile)

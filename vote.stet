@@ -31,7 +31,7 @@ pub data PartialSupport {
 
 // Whether enough weight agrees and nothing vetoes.
 pub fn Vote.passes(self, level: Share) -> Bool {
-  claim result == (@vetoes.size == 0 and not rules.is_below(@agreement, level))
+  claim result == (@vetoes.size == 0 and not rules.is_smaller(@agreement, level))
 
   @vetoes.is_empty() and @agreement.reaches(level)
 }
@@ -164,5 +164,6 @@ pub spec fn are_the_partial_supports(
 
 // Whether this vote has at least the other's agreement, and is only vetoed if the other is.
 pub spec fn Vote.is_no_weaker(self, other: Vote) -> Bool {
-  not rules.is_below(@agreement, other.agreement) and if @vetoes.size > 0 { other.vetoes.size > 0 }
+  not rules.is_smaller(@agreement, other.agreement)
+    and if @vetoes.size > 0 { other.vetoes.size > 0 }
 }

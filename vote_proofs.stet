@@ -108,7 +108,7 @@ pub proof fn agreement_follows_weight(
 ) {
   require rules.are_sound(criteria), less.whole > 0, more.whole > 0, less.is_at_most(more)
   require weak.was_given(less, criteria), strong.was_given(more, criteria)
-  claim not rules.is_below(strong.agreement, weak.agreement)
+  claim not rules.is_smaller(strong.agreement, weak.agreement)
 
   ordering.order_is_transitive(as_weight(weak.agreement, criteria), less, more)
 }

@@ -38,7 +38,7 @@ fn count_ramp_bands(boundary_count: Size) -> Size {
 
 // The profiles are equal, and each boundary names every criterion. The gaps shrink by one at each
 // boundary, down to 1, so an item that's 3 short on one criterion is vetoed at the last three.
-fn rank_under_own_gaps(criterion_count: Size, boundary_count: Size) -> Size {
+fn rank_under_own_veto_gaps(criterion_count: Size, boundary_count: Size) -> Size {
   criteria = List.filled_by(criterion_count, at => Criterion { name: "{at}", weight: 1 })
   boundaries = List.filled_by(boundary_count, at => Boundary {
     category: "{at}",
@@ -53,8 +53,9 @@ fn rank_under_own_gaps(criterion_count: Size, boundary_count: Size) -> Size {
   Scheme(criteria, "lowest", boundaries, Share(3, 4)).grade(scores).cautious.rank
 }
 
-fn check_own_gaps(criterion_count: Size, boundary_count: Size) {
-  rank = tasks.isolated(limits: limits, () => rank_under_own_gaps(criterion_count, boundary_count))
+fn check_own_veto_gaps(criterion_count: Size, boundary_count: Size) {
+  rank =
+    tasks.isolated(limits: limits, () => rank_under_own_veto_gaps(criterion_count, boundary_count))
   if rank != boundary_count - 3 {
     panic("expected the rank {boundary_count - 3}, but found {rank}")
   }
@@ -67,9 +68,9 @@ fn main() {
   check(200_000, 8, (2, 4))
   check(1000, 1000, (250, 748))
 
-  check_own_gaps(4, 200_000)
-  check_own_gaps(200_000, 8)
-  check_own_gaps(1000, 1000)
+  check_own_veto_gaps(4, 200_000)
+  check_own_veto_gaps(200_000, 8)
+  check_own_veto_gaps(1000, 1000)
 
   bands = tasks.isolated(limits: limits, () => count_ramp_bands(200_000))
   if bands != 100_001 { panic("expected 100001 bands, but found {bands}") }

@@ -22,25 +22,25 @@ data Row {
 }
 
 // The extra row weighs at least 1, since a scheme with no weight is refused. Without
-// `has_own_gaps`, few schemes would be free of them, and most items would be vetoed.
-data Case { first: Row, rest: List<Row>, boundary_count: Small, has_own_gaps: Bool }
+// `has_own_veto_gaps`, few schemes would be free of them, and most items would be vetoed.
+data Case { first: Row, rest: List<Row>, boundary_count: Small, has_own_veto_gaps: Bool }
 
 fn Case.rows(self) -> List<Row> {
   rows = [Row { ..@first, weight: max(@first.weight, 1) }] + @rest
-  if @has_own_gaps { rows } else { rows.map(row => Row { ..row, own_vetoes: [none; 3] }) }
+  if @has_own_veto_gaps { rows } else { rows.map(row => Row { ..row, own_vetoes: [none; 3] }) }
 }
 
 fn Row.needs(self, boundary: Int) -> Int { @rises[..boundary + 1].sum(rise => Int(rise)) }
-fn Row.gap(self) -> Int? { @veto.map(extra => @margin + 1 + extra) }
+fn Row.veto_gap(self) -> Int? { @veto.map(extra => @margin + 1 + extra) }
 
 // A span stops at the veto gap, since a scheme with a wider one is refused.
 fn Row.preference_gap(self) -> Int {
   wanted = @margin + (@span else 0)
-  min(wanted, @gap() else wanted)
+  min(wanted, @veto_gap() else wanted)
 }
 
-// A boundary's gap starts at the least that's allowed, and may be on either side of the row's.
-fn Row.own_gap(self, boundary: Int) -> Int? {
+// A boundary's veto gap starts at the least that's allowed, and may be on either side of the row's.
+fn Row.own_veto_gap(self, boundary: Int) -> Int? {
   @own_vetoes[boundary].map(extra => max(@margin + 1, @preference_gap()) + extra)
 }
 
@@ -53,9 +53,10 @@ fn Row.score(self, merit: Int) -> Amount {
 fn lead(row: Row, boundary: Int) -> Int { row.merit - row.needs(boundary) }
 fn agrees(row: Row, advantage: Int) -> Bool { advantage + row.margin >= 0 }
 
-// `side` is 1 for the item's vote, and -1 for the profile's, which never uses the boundary's gap.
+// `side` is 1 for the item's vote, and -1 for the profile's, which never uses the boundary's veto
+// gap.
 fn vetoes(row: Row, boundary: Int, side: Int) -> Bool {
-  applied = if side == 1 and row.own_gap(boundary) is some(own) { own } else { row.gap() }
+  applied = if side == 1 and row.own_veto_gap(boundary) is some(own) { own } else { row.veto_gap() }
   applied is some(gap) and side * lead(row, boundary) + gap <= 0
 }
 
@@ -99,23 +100,23 @@ fn Case.scheme(self, level: Share) -> Scheme {
     better: if rows[at].is_cost { :lower } else { :higher },
     margin: Amount(rows[at].margin),
     preference_gap: rows[at].span.map(_ => Amount(rows[at].preference_gap())),
-    veto_gap: rows[at].gap().map(gap => Amount(gap)),
+    veto_gap: rows[at].veto_gap().map(gap => Amount(gap)),
   })
 
   boundaries = List.filled_by(@boundary_count, at => Boundary {
     category: "above {at}",
     profile: rows.map(row => row.score(row.needs(at))),
-    veto_gaps: own_gaps(rows, at),
+    veto_gaps: own_veto_gaps(rows, at),
   })
 
   Scheme(criteria, "lowest", boundaries, level)
 }
 
 // These are listed backward, since a caller needn't follow the order of the criteria.
-fn own_gaps(rows: [Row], boundary: Int) -> List<VetoGap> {
+fn own_veto_gaps(rows: [Row], boundary: Int) -> List<VetoGap> {
   var gaps = List<VetoGap>()
   for at, row in reverse rows {
-    if row.own_gap(boundary) is some(gap) {
+    if row.own_veto_gap(boundary) is some(gap) {
       gaps.push(VetoGap { criterion: "{at}", gap: Amount(gap) })
     }
   }
@@ -213,10 +214,12 @@ test "a smaller or added veto gap at a boundary never raises a category" (
   rows = case.rows()
   before = case.grade(Share(level, 12))
   for at in 0..Int(case.boundary_count) {
-    var stricter = Case { ..case, first: rows[0], rest: rows[1..], has_own_gaps: true }
+    var stricter = Case { ..case, first: rows[0], rest: rows[1..], has_own_veto_gaps: true }
     stricter.first.own_vetoes[at] = extra
-    applied = rows[0].own_gap(at) else rows[0].gap()
-    if applied is some(gap) and stricter.first.own_gap(at) is some(own) and own > gap { continue }
+    applied = rows[0].own_veto_gap(at) else rows[0].veto_gap()
+    if applied is some(gap) and stricter.first.own_veto_gap(at) is some(own) and own > gap {
+      continue
+    }
 
     after = stricter.grade(Share(level, 12))
     expect after.cautious.rank <= before.cautious.rank
