@@ -33,7 +33,8 @@ pub fn check_criteria(criteria: [Criterion]) fails InvalidScheme {
   if total_weight == 0 { fail :no_weight }
 }
 
-// If profiles crossed, an item could clear one boundary while a lower one vetoes it.
+// If profiles crossed, an item could get more agreement at a higher boundary than at a lower one.
+// The cautious category and the bands both rely on that never happening.
 pub fn check_profiles(criteria: [Criterion], boundaries: [Boundary]) fails InvalidScheme {
   claim succeeds == rules.have_rising_profiles(criteria, boundaries)
 

@@ -44,7 +44,8 @@ pub fn compare(
 pub type Outcome = cleared | undecided | fell_short | vetoed
 
 pub fn Comparison.outcome(self, level: Share) -> Outcome {
-  // This comes first, so that a vetoed item never gets the benefit of the doubt. See NOTES.md.
+  // This comes first, so that a vetoed item never gets the benefit of the doubt. Otherwise its
+  // strengths could defeat the profile's vote, and so offset the veto in its generous category.
   if not @item.vetoes.is_empty() { return :vetoed }
   if @item.passes(level) { return :cleared }
   if @profile.passes(level) { :fell_short } else { :undecided }

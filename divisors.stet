@@ -1,4 +1,5 @@
-// Facts about divisors and multiples, for the proofs about points. Nothing here is built.
+// Facts about divisors and multiples, for the proofs about points and shares. Nothing here is
+// built.
 
 import ./rules { gcd }
 

@@ -65,7 +65,7 @@ test "a boundary can give a gap to a criterion that has none" {
   expect grade.categories == "approved approved"
   expect graded(scheme, [114.999999, 9, 90]).categories == "preferred preferred"
 
-  // Safety's own gap still applies there.
+  // The boundary gives no veto gap for safety, so the criterion's still applies there.
   expect scheme.grade([115, 9, 55]).comparisons[1].item.vetoes == ["cost", "safety"]
 }
 

@@ -1,4 +1,7 @@
-// Compares the package with a plain version of the textbook's two procedures, on generated schemes.
+// Compares the package with a plain model of README.md's rules, on generated schemes. Its vetoes
+// differ from the textbook's: a veto holds both categories below its boundary, and a boundary's own
+// veto gaps apply only in the item's vote.
+//
 // The numbers are small, so that ties with a margin, a gap or the level are common.
 
 import outranking { Amount, Boundary, Criterion, Grade, PartialSupport, Scheme, Share, VetoGap }
