@@ -66,7 +66,13 @@ fn place_veto_gaps(
 // allows it.
 pub spec fn PlacedVetoGaps.stand_for(self, criteria: [Criterion], own: [VetoGap]) -> Bool {
   every at, criterion in criteria {
-    @get(at) == rules.own_veto_gap(own, criterion.name)
-      and if @get(at) is some(gap) { rules.allows_veto_gap(criterion, gap) }
+    @veto_gap_at(at) == rules.own_veto_gap(own, criterion.name)
+      and if @veto_gap_at(at) is some(gap) { rules.allows_veto_gap(criterion, gap) }
   }
+}
+
+// What `get` returns. A program that imports the package can't use a spec function that calls
+// ordinary code to show that nothing panics.
+spec fn PlacedVetoGaps.veto_gap_at(self, at: Int) -> Amount? {
+  if 0 <= at < @by_position.size { @by_position[at] } else { none }
 }
