@@ -1,12 +1,40 @@
 # outranking
 
-A Stet package that sorts items into ordered categories, in the manner of ELECTRE TRI. An item is
-compared with a reference profile at each boundary between categories. It clears the boundary when
-enough weight agrees and nothing vetoes, so a low cost can't make up for a terrible safety record.
+This Stet package sorts items into ordered categories, such as rejected, approved and preferred
+suppliers. It's for a committee that weighs several criteria, but doesn't want a low cost to make up
+for a terrible safety record. It follows the outranking method ELECTRE TRI, works in exact
+arithmetic, and gives the reasons for each grade.
 
-## Start here
+## How grading works
 
-Add the package to your project with `stet add PATH/TO/THIS/FOLDER committee/outranking`.
+You describe your committee's rules as a *scheme*. A scheme has weighted *criteria*, an agreement
+*level*, and a *boundary* between each category and the next. Each boundary has a *profile*, which is
+a reference score for each criterion.
+
+At each boundary, the criteria hold two votes. The *item's vote* is on whether the item is at least
+as good as the profile, and the *profile's vote* is on the reverse. A criterion is in favor if the
+score is better, or is worse by no more than its *margin*. It vetoes if the score is worse by its
+*veto gap* or more. A vote's *agreement* is the share of the total weight that it gets, and the vote
+passes when that reaches the level and nothing vetoes.
+
+The two votes give the boundary one of four outcomes:
+
+- It's `:vetoed` if a criterion vetoes the item's vote.
+- It's `:cleared` if the item's vote passes.
+- It's `:fell_short` if the item's vote only lacks weight, and the profile's vote passes.
+- It's `:undecided` if the item's vote only lacks weight, and the profile's vote fails too.
+
+The item then climbs from the lowest category, in two ways. For its *cautious* category, it stops at
+the first boundary that it doesn't clear. For its *generous* category, it also gets past boundaries
+that are undecided. Neither gets past a veto.
+
+**The generous category misleads if it's shown alone.** It only says that nothing has ruled the item
+out, and a poor item can get the highest one. Always show the cautious category with it.
+
+## Grade an item
+
+Add the package to your project with `stet add PATH/TO/THIS/FOLDER committee/outranking`. Then put
+this in src/main.stet, and run it with `stet run`.
 
 ```stet
 import committee/outranking { Boundary, Criterion, Scheme, Share }
@@ -38,6 +66,8 @@ fn main() {
 }
 ```
 
+It prints:
+
 ```text
 rejected, for safety
 cautiously approved, generously preferred
@@ -45,106 +75,154 @@ cautiously preferred at levels up to 65%
 cautiously approved at levels up to 100%
 ```
 
+The first item has the weight to be approved, but its safety is 35 short of that profile, so safety
+vetoes it. The second clears "approved". At "preferred" it has 65% and the profile has 35%, so neither
+reaches two thirds, and the boundary is undecided. Its *bands* show that it would have cleared
+"preferred" at a level of 65% or less.
+
 demo/main.stet is a longer program, which explains each of its grades.
 
-## What you give
+## Describe a scheme
 
-| A criterion's | Means |
+Scores, weights, margins and gaps are `Amount`s, which are exact decimals with six places, up to about
+9 trillion either way. `Amount.read(text)` reads one. The level is a `Share` above 0, which is an
+exact fraction such as `Share(2, 3)` or `Share.percent(60)`.
+
+### Criteria
+
+A `Criterion` needs a `name` and a `weight`, and its other fields are optional.
+
+- `weight` is its say in a vote. Only the proportions matter, and a criterion that weighs 0 can still
+  veto.
+- `better` says whether `:higher` or `:lower` scores are better. The default is `:higher`.
+- `margin` is how much worse a score can be and still get all of the weight. The default is 0.
+- `preference_gap` makes the weight fade out past the margin, until a score that's worse by this much
+  gets none. By default there's no preference gap, and all of the weight is lost at once.
+- `veto_gap` is how much worse a score has to be to veto. A veto is all or nothing. By default the
+  criterion has none.
+
+The amount by which a score is worse is its *shortfall*. Between the margin and the preference gap, a
+criterion gives (preference gap − shortfall) / (preference gap − margin) of its weight. With
+`preference_gap: 10` on cost above, a cost of 122 gets all of cost's weight at "approved", 124 gets
+3/4 of it, and 130 gets none.
+
+### Boundaries
+
+A `Boundary` has a `profile`, and names the `category` just above it. Neighboring profiles may be
+equal.
+
+A boundary can also have its own `veto_gaps`, though by default it has none. In the item's vote at
+that boundary, each takes the place of its criterion's veto gap. It may be smaller or larger, and the
+criterion needn't have one. With `veto_gaps: [VetoGap { criterion: "safety", gap: 10 }]` on
+"preferred" above, a safety of 75 or less is vetoed there, while "approved" still vetoes at 40 or
+less. The profile's vote always uses the criterion's veto gap, and no agreement changes.
+
+### Schemes that are refused
+
+`Scheme(…)` fails with an `InvalidScheme`, which names the fault and any criterion or category that
+has it.
+
+| The scheme is refused when | The refusal |
 |-|-|
-| `weight` | Its say in a vote. Only the proportions matter, and a criterion that weighs 0 can still veto. |
-| `better` | `:higher`, which is the default, or `:lower`. |
-| `margin` | A score that's worse by no more than this still agrees in full. The default is 0. |
-| `preference_gap` | A score that's past the margin gets part of the weight, until it's worse by this much and gets none. It can be anything from the margin to the veto gap. By default there's none, which is like one equal to the margin. |
-| `veto_gap` | A score that's worse by this much or more vetoes. It has to exceed the margin. By default there's no veto. A boundary can give its own, as below. |
+| A criterion's weight is negative. | `:negative_weight` |
+| A criterion's margin is negative. | `:negative_margin` |
+| A criterion's veto gap doesn't exceed its margin. | `:veto_within_margin` |
+| A criterion's preference gap is below its margin. | `:preference_below_margin` |
+| A criterion's preference gap is above its veto gap. | `:preference_above_veto` |
+| The weights add up to 0. | `:no_weight` |
+| The weights add up to more than an Amount holds. | `:too_much_weight` |
+| The preference gaps are too fine, as explained below. | `:too_fine` |
+| Two criteria have the same name. | `:repeated_criterion` |
+| Two categories have the same name. | `:repeated_category` |
+| A profile doesn't have one score for each criterion. | `:wrong_profile_size` |
+| A profile is worse on some criterion than the one before it. | `:profile_out_of_order` |
+| A boundary's own veto gap doesn't exceed the criterion's margin. | `:boundary_veto_within_margin` |
+| A boundary's own veto gap is below the criterion's preference gap. | `:boundary_veto_below_preference` |
+| A boundary's own veto gap names no criterion. | `:unknown_criterion` |
+| A boundary has two veto gaps for one criterion. | `:repeated_veto_gap` |
+| The level is 0. | `:zero_level` |
 
-Between the margin and the preference gap, a criterion gives (preference gap − shortfall) /
-(preference gap − margin) of its weight. With `preference_gap: 10` on cost above, a cost of 122 gets
-all of cost's weight at "approved", 124 gets 3/4 of it, and 130 gets none. A veto is all or nothing.
+Agreements are exact, which limits how fine the preference gaps can be. With weights of 40, 35 and 25
+and no margins, preference gaps of 8, 0.833333 and 3.666667 are too fine, but 8, 0.833 and 3.667 are
+accepted. Rounder margins or weights can help too. A scheme without preference gaps is never too fine.
 
-A boundary can have its own `veto_gaps`, each a `VetoGap` that names a criterion. By default it has
-none. With `veto_gaps: [VetoGap { criterion: "safety", gap: 10 }]` on "preferred" above, a safety of
-75 or less is vetoed there, while "approved" still vetoes at 40 or less. In the item's vote at that
-boundary, the gap takes the place of the criterion's. It may be smaller or larger, and the criterion
-needn't have one, but it has to exceed the criterion's margin, and can't be below its preference gap.
-The profile's vote always uses the criterion's gap, and agreements and sides don't change.
+To work out the limit, add up the weights as their smallest whole proportions, so that 40, 35 and 25
+give 20. Multiply that by the least common multiple of the nonzero spans from margin to preference
+gap, in millionths, counting criteria that weigh 0. The scheme is too fine if the result is over
+9,223,372,036,854,775,807 (about 9.2 × 10^18).
 
-These numbers and the scores are `Amount`s: exact decimals with six places, up to about 9 trillion
-either way. `Amount.read(text)` reads one. The agreement level is an exact fraction above 0, such as
-`Share(2, 3)` or `Share.percent(60)`.
+## Read a grade
 
-`Scheme(…)` fails with an `InvalidScheme` that names the fault: a negative weight or margin, a veto
-gap within the margin, a preference gap below the margin or above the veto gap, a total weight that's
-0 or too large for an Amount, gaps that are too fine, a repeated name, a level of 0, or a profile
-that has the wrong size or is worse on some criterion than the one before it. It also fails if a
-boundary's own veto gap is within the margin, is below the preference gap, names no criterion or names
-one for the second time, and then gives the boundary's category and the name. `grade` fails only with
-`WrongScoreCount`.
+`scheme.grade(scores)` fails with `WrongScoreCount` unless there's one score for each criterion.
+Otherwise it returns a `Grade`, which has four fields.
 
-Agreements are exact, which limits how fine the gaps can be. Take the sum of the weights as their
-smallest whole proportions, so that 40, 35 and 25 give 20. Multiply it by the least common multiple
-of the nonzero spans from margin to preference gap, in millionths, counting criteria that weigh 0. A
-scheme is too fine if that's over 9,223,372,036,854,775,807 (about 9.2 × 10^18), and rounder gaps,
-margins or weights will mend it. A scheme without preference gaps is never too fine.
+- `cautious` and `generous` are the two categories. Each has a `name`, and a `rank` that counts from
+  0 for the lowest.
+- `comparisons` has one entry for each boundary, with the `item`'s vote and the `profile`'s.
+  `comparison.outcome(scheme.level)` gives the boundary's outcome.
+- `bands` gives both categories at every agreement level. A band runs from just `above` one level
+  `up_to` another, and the result changes from each band to the next.
 
-## What you get
+A vote has its `agreement`, and lists the criteria that are `in_favor`, `partly_in_favor` and
+`against`. Each criterion is on one of those three sides, by its shortfall alone, even if it weighs 0.
+One that's partly in favor is a `PartialSupport`, with its `name` and the `fraction` of its own weight
+that it gave. Those that veto are also listed in `vetoes`.
 
-| A grade's | Is |
-|-|-|
-| `cautious` | The highest category whose boundary the item clears, below any boundary that vetoes it, with its `name` and its `rank` from 0. |
-| `generous` | The category just below the first boundary that vetoes the item, or that it falls short of. |
-| `comparisons` | Two votes for each boundary. `item` is on whether the item is at least as good as the profile, and `profile` is on the reverse. Each has its `agreement`, and the criteria that are `in_favor`, `partly_in_favor`, `against` and among its `vetoes`. |
-| `bands` | Both categories at every agreement level. A band runs from just `above` one level `up_to` another, and the result changes from each band to the next. |
-
-A vote's agreement is the weight given, over the total weight. Each criterion is on one of the three
-sides, by its shortfall alone, even if it weighs 0. One that's partly in favor is a `PartialSupport`,
-with its `name` and the `fraction` of its own weight that it gave. Any agreement or end of a band
-that's above 0 can be used as a level.
-
-A vote passes when its agreement reaches the level and it has no vetoes.
-`comparison.outcome(scheme.level)` is the first of these that applies:
-
-| Outcome | When | Cautious | Generous |
-|-|-|-|-|
-| `:vetoed` | A criterion vetoes the item | stops | stops |
-| `:cleared` | The item's vote passes | goes on | goes on |
-| `:fell_short` | The profile's vote passes | stops | stops |
-| `:undecided` | Neither passes | stops | goes on |
-
-If a criterion has a veto gap at one boundary, and a larger gap or none at a higher one, an item can
-be vetoed at the lower one and clear the higher. It then stays below the veto in both categories,
-though its outcome at the higher boundary is `:cleared`.
-
-Unlike the textbook's optimistic procedure, the generous category never gets past a veto. A higher
-level can raise the generous category, since the profile has to reach that level too. So can adding a
-veto gap to a criterion, since an item that leads by that much vetoes the profile, whatever the
-criterion weighs. Adding a preference gap can lower the generous category, since it helps the
-profile's vote too.
+Agreements and the ends of bands are Shares, and any of them above 0 can be used as a level. Shares
+and grades have no JSON form. To save a share, save its `part` and `whole`, which are Ints, and
+`Share(part, whole)` gives it back exactly.
 
 Time and memory for a grade grow with criteria × boundaries, and with the length of the names, since
 each vote and band holds its own copies. With 10 criteria and 4 boundaries, a million grades take
 about two seconds, or about twice as long with a preference gap on every criterion.
 
+## Results that may surprise a committee
+
+Each of these follows from the rules, and is intended. The examples use the scheme above.
+
+- **An item can clear a boundary and still be placed below it.** A lower boundary may have a stricter
+  veto than a higher one, and an item that's vetoed there stays below it. At a level of 60%, give only
+  "approved" its own veto gap of 15 for cost. [500, 9, 90] is vetoed there and clears "preferred", and
+  it's rejected both ways at every level.
+- **One small lead can give a poor item the highest generous category.** [97, 0, 56] has quality and
+  safety against it at both boundaries, and is cautiously rejected. But its lead on cost keeps both
+  profiles to 60%, so both boundaries are undecided, and it's generously preferred. [98, 0, 56] leads
+  "preferred" by no more than the margin, so it falls short there, and is generously approved.
+- **A higher level can raise the generous category,** since the profile has to reach that level too.
+  [97, 0, 56] is generously rejected at levels above 40% and up to 60%, and preferred above that.
+- **A low level lets an item clear a boundary that most of the weight is against.** At levels up to
+  40%, the same item is preferred both ways.
+- **Adding or tightening a criterion's veto gap can raise the generous category.** An item that leads
+  by that much vetoes the profile's vote, whatever the criterion weighs. [500, 0, 100] is cautiously
+  rejected but generously approved, since safety vetoes the profile's vote at "approved". Tighten
+  safety's veto gap to 15, and it's generously preferred.
+- **The same veto gap can grade differently on the boundaries than on the criterion.** A boundary's
+  own veto gaps only ever hold an item back. Move safety's 30 from the criterion to both boundaries,
+  and [500, 0, 100] is rejected both ways.
+- **Adding a preference gap can lower the generous category,** since it helps the profile's vote too.
+- **The generous category never gets past a veto,** though the textbook's optimistic procedure can.
+
 ## What's proved
 
 For every scheme and item:
 
-- A veto keeps both categories below its boundary, whatever the weights and the level.
+- A veto in the item's vote keeps both categories below its boundary, whatever the weights and the
+  level.
 - Improving any of an item's scores never lowers either category.
 - Adding or widening preference gaps never lowers the cautious category, if the scheme is still
   accepted.
 - Giving a boundary its own veto gap never raises either category, if the gap is smaller than the one
-  that applied there, or none did. That doesn't hold for a criterion's `veto_gap`, which can raise
-  the generous category.
+  that applied there, or none did.
 - Both categories follow the rules above, in exact arithmetic, from the scheme and the item's own
   scores alone. So other items can't affect them.
 - The cautious category is the highest whose boundary the item clears, unless a lower boundary vetoes
-  it. That can only happen if boundaries' own gaps make a lower boundary stricter than a higher one
-  on some criterion.
+  it. That can only happen if boundaries' own veto gaps make a lower boundary stricter than a higher
+  one on some criterion.
 - The generous category is never below the cautious one.
 - An item that matches or beats a profile on every criterion gets at least that profile's category.
   One with every criterion against it stays below that category, even generously.
-- No item lands in a category that lies between two equal profiles, if the same veto gaps apply at
-  both.
+- No item lands in the category between two neighboring profiles that are equal, if the same veto
+  gaps apply at both.
 - Each vote has the right agreement and the right criteria on each side, with none left out or
   counted twice. Each list of vetoes, each partial fraction and each outcome is right.
 - The weights in favor, plus the stated fractions of those partly in favor, make exactly the stated
@@ -171,13 +249,12 @@ and functions that they describe.
 
 ## What's only tested
 
-- The wording of each refusal's message.
-- A criterion's and a boundary's defaults, and an Amount's places and range.
-- That schemes with 200,000 criteria, 200,000 boundaries or 1,000 of each are graded within loose
-  limits on time and memory, with or without boundaries' own gaps, and so is an item with 100,000
-  bands.
-- That a program which says `must not panic` and `must terminate` can call every function.
-- That the example above and the demo print what they should.
+- Each refusal's message has the right wording.
+- A criterion's and a boundary's defaults, and an Amount's places and range, are as described above.
+- Schemes with 200,000 criteria, 200,000 boundaries or 1,000 of each are graded within loose limits
+  on time and memory, with or without boundaries' own veto gaps. So is an item with 100,000 bands.
+- A program that says `must not panic` and `must terminate` can call every function.
+- The example above and the demo print what they should, and the surprising results are as described.
 
 Grades are also tested against a plain model, on generated schemes. The time for a million grades was
 measured by hand.

@@ -42,3 +42,8 @@ test "a caller can name the types of the refusals" {
   expect Scheme([], "poor", [], Share(1, 2)) fails InvalidScheme.no_weight
   expect Share(3, 2) fails InvalidShare { part: 3, whole: 2 }
 }
+
+test "a caller can save a share by its part and whole" {
+  share = Share.percent(each(0, 65, 100))
+  expect Share(share.part, share.whole) == share
+}
