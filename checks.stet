@@ -85,8 +85,8 @@ pub fn first_repeat(names: [Text]) -> Text? {
   for at, name in names {
     invariant every text: Text { seen.has(text) == names[..at].has(text) }
 
-    if seen.has(name) { return name }
-    seen.add(name)
+    is_new = seen.add(name)
+    if not is_new { return name }
   }
 
   none
