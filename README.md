@@ -8,8 +8,8 @@ arithmetic, and gives the reasons for each grade.
 ## How grading works
 
 You describe your committee's rules as a *scheme*. A scheme has weighted *criteria*, an agreement
-*level*, and a *boundary* between each category and the next. Each boundary has a *profile*, which is
-a reference score for each criterion.
+*level*, and a *boundary* between each category and the next. Each boundary has a *profile*, which
+is a reference score for each criterion.
 
 At each boundary, the criteria hold two votes. The *item's vote* is on whether the item is at least
 as good as the profile, and the *profile's vote* is on the reverse. A criterion is in favor if the
@@ -76,33 +76,33 @@ cautiously approved at levels up to 100%
 ```
 
 The first item has the weight to be approved, but its safety is 35 short of that profile, so safety
-vetoes it. The second clears "approved". At "preferred" it has 65% and the profile has 35%, so neither
-reaches two thirds, and the boundary is undecided. Its *bands* show that it would have cleared
-"preferred" at a level of 65% or less.
+vetoes it. The second clears "approved". At "preferred" it has 65% and the profile has 35%, so
+neither reaches two thirds, and the boundary is undecided. Its *bands* show that it would have
+cleared "preferred" at a level of 65% or less.
 
 demo/main.stet is a longer program, which explains each of its grades.
 
 ## Describe a scheme
 
-Scores, weights, margins and gaps are `Amount`s, which are exact decimals with six places, up to about
-9 trillion either way. `Amount.read(text)` reads one. The level is a `Share` above 0, which is an
-exact fraction such as `Share(2, 3)` or `Share.percent(60)`.
+Scores, weights, margins and gaps are `Amount`s, which are exact decimals with six places, up to
+about 9 trillion either way. `Amount.read(text)` reads one. The level is a `Share` above 0, which is
+an exact fraction such as `Share(2, 3)` or `Share.percent(60)`.
 
 ### Criteria
 
 A `Criterion` needs a `name` and a `weight`, and its other fields are optional.
 
-- `weight` is its say in a vote. Only the proportions matter, and a criterion that weighs 0 can still
-  veto.
+- `weight` is its say in a vote. Only the proportions matter, and a criterion that weighs 0 can
+  still veto.
 - `better` says whether `:higher` or `:lower` scores are better. The default is `:higher`.
 - `margin` is how much worse a score can be and still get all of the weight. The default is 0.
-- `preference_gap` makes the weight fade out past the margin, until a score that's worse by this much
-  gets none. By default there's no preference gap, and all of the weight is lost at once.
+- `preference_gap` makes the weight fade out past the margin, until a score that's worse by this
+  much gets none. By default there's no preference gap, and all of the weight is lost at once.
 - `veto_gap` is how much worse a score has to be to veto. A veto is all or nothing. By default the
   criterion has none.
 
-The amount by which a score is worse is its *shortfall*. Between the margin and the preference gap, a
-criterion gives (preference gap − shortfall) / (preference gap − margin) of its weight. With
+The amount by which a score is worse is its *shortfall*. Between the margin and the preference gap,
+a criterion gives (preference gap − shortfall) / (preference gap − margin) of its weight. With
 `preference_gap: 10` on cost above, a cost of 122 gets all of cost's weight at "approved", 124 gets
 3/4 of it, and 130 gets none.
 
@@ -112,8 +112,8 @@ A `Boundary` has a `profile`, and names the `category` just above it. Neighborin
 equal.
 
 A boundary can also have its own `veto_gaps`, though by default it has none. In the item's vote at
-that boundary, each takes the place of its criterion's veto gap. It may be smaller or larger, and the
-criterion needn't have one. With `veto_gaps: [VetoGap { criterion: "safety", gap: 10 }]` on
+that boundary, each takes the place of its criterion's veto gap. It may be smaller or larger, and
+the criterion needn't have one. With `veto_gaps: [VetoGap { criterion: "safety", gap: 10 }]` on
 "preferred" above, a safety of 75 or less is vetoed there, while "approved" still vetoes at 40 or
 less. The profile's vote always uses the criterion's veto gap, and no agreement changes.
 
@@ -142,9 +142,10 @@ has it.
 | A boundary has two veto gaps for one criterion. | `:repeated_veto_gap` |
 | The level is 0. | `:zero_level` |
 
-Agreements are exact, which limits how fine the preference gaps can be. With weights of 40, 35 and 25
-and no margins, preference gaps of 8, 0.833333 and 3.666667 are too fine, but 8, 0.833 and 3.667 are
-accepted. Rounder margins or weights can help too. A scheme without preference gaps is never too fine.
+Agreements are exact, which limits how fine the preference gaps can be. With weights of 40, 35 and
+25 and no margins, preference gaps of 8, 0.833333 and 3.666667 are too fine, but 8, 0.833 and 3.667
+are accepted. Rounder margins or weights can help too. A scheme without preference gaps is never too
+fine.
 
 To work out the limit, add up the weights as their smallest whole proportions, so that 40, 35 and 25
 give 20. Multiply that by the least common multiple of the nonzero spans from margin to preference
@@ -164,9 +165,9 @@ Otherwise it returns a `Grade`, which has four fields.
   `up_to` another, and the result changes from each band to the next.
 
 A vote has its `agreement`, and lists the criteria that are `in_favor`, `partly_in_favor` and
-`against`. Each criterion is on one of those three sides, by its shortfall alone, even if it weighs 0.
-One that's partly in favor is a `PartialSupport`, with its `name` and the `fraction` of its own weight
-that it gave. Those that veto are also listed in `vetoes`.
+`against`. Each criterion is on one of those three sides, by its shortfall alone, even if it weighs
+0. One that's partly in favor is a `PartialSupport`, with its `name` and the `fraction` of its own
+weight that it gave. Those that veto are also listed in `vetoes`.
 
 Agreements and the ends of bands are Shares, and any of them above 0 can be used as a level. Shares
 and grades have no JSON form. To save a share, save its `part` and `whole`, which are Ints, and
@@ -180,26 +181,27 @@ about two seconds, or about twice as long with a preference gap on every criteri
 
 Each of these follows from the rules, and is intended. The examples use the scheme above.
 
-- **An item can clear a boundary and still be placed below it.** A lower boundary may have a stricter
-  veto than a higher one, and an item that's vetoed there stays below it. At a level of 60%, give only
-  "approved" its own veto gap of 15 for cost. [500, 9, 90] is vetoed there and clears "preferred", and
-  it's rejected both ways at every level.
+- **An item can clear a boundary and still be placed below it.** A lower boundary may have a
+  stricter veto than a higher one, and an item that's vetoed there stays below it. At a level of
+  60%, give only "approved" its own veto gap of 15 for cost. [500, 9, 90] is vetoed there and clears
+  "preferred", and it's rejected both ways at every level.
 - **One small lead can give a poor item the highest generous category.** [97, 0, 56] has quality and
   safety against it at both boundaries, and is cautiously rejected. But its lead on cost keeps both
-  profiles to 60%, so both boundaries are undecided, and it's generously preferred. [98, 0, 56] leads
-  "preferred" by no more than the margin, so it falls short there, and is generously approved.
+  profiles to 60%, so both boundaries are undecided, and it's generously preferred. [98, 0, 56]
+  leads "preferred" by no more than the margin, so it falls short there, and is generously approved.
 - **A higher level can raise the generous category,** since the profile has to reach that level too.
   [97, 0, 56] is generously rejected at levels above 40% and up to 60%, and preferred above that.
 - **A low level lets an item clear a boundary that most of the weight is against.** At levels up to
   40%, the same item is preferred both ways.
-- **Adding or tightening a criterion's veto gap can raise the generous category.** An item that leads
-  by that much vetoes the profile's vote, whatever the criterion weighs. [500, 0, 100] is cautiously
-  rejected but generously approved, since safety vetoes the profile's vote at "approved". Tighten
-  safety's veto gap to 15, and it's generously preferred.
+- **Adding or tightening a criterion's veto gap can raise the generous category.** An item that
+  leads by that much vetoes the profile's vote, whatever the criterion weighs. [500, 0, 100] is
+  cautiously rejected but generously approved, since safety vetoes the profile's vote at "approved".
+  Tighten safety's veto gap to 15, and it's generously preferred.
 - **The same veto gap can grade differently on the boundaries than on the criterion.** A boundary's
   own veto gaps only ever hold an item back. Move safety's 30 from the criterion to both boundaries,
   and [500, 0, 100] is rejected both ways.
-- **Adding a preference gap can lower the generous category,** since it helps the profile's vote too.
+- **Adding a preference gap can lower the generous category,** since it helps the profile's vote
+  too.
 - **The generous category never gets past a veto,** though the textbook's optimistic procedure can.
 
 ## What's proved
@@ -211,13 +213,13 @@ For every scheme and item:
 - Improving any of an item's scores never lowers either category.
 - Adding or widening preference gaps never lowers the cautious category, if the scheme is still
   accepted.
-- Giving a boundary its own veto gap never raises either category, if the gap is smaller than the one
-  that applied there, or none did.
+- Giving a boundary its own veto gap never raises either category, if the gap is smaller than the
+  one that applied there, or none did.
 - Both categories follow the rules above, in exact arithmetic, from the scheme and the item's own
   scores alone. So other items can't affect them.
-- The cautious category is the highest whose boundary the item clears, unless a lower boundary vetoes
-  it. That can only happen if boundaries' own veto gaps make a lower boundary stricter than a higher
-  one on some criterion.
+- The cautious category is the highest whose boundary the item clears, unless a lower boundary
+  vetoes it. That can only happen if boundaries' own veto gaps make a lower boundary stricter than a
+  higher one on some criterion.
 - The generous category is never below the cautious one.
 - An item that matches or beats a profile on every criterion gets at least that profile's category.
   One with every criterion against it stays below that category, even generously.
@@ -232,10 +234,11 @@ For every scheme and item:
 
 For anything that you pass in:
 
-- A scheme is refused exactly when it has one of the faults above, and otherwise holds what you gave.
-  A refusal names a fault that the scheme really has, and the criterion or category that has it.
-- `Share(part, whole)` is refused exactly when it isn't from 0 to 1 or `whole` isn't positive, and an
-  item exactly when it has the wrong number of scores. Those refusals hold the numbers at fault.
+- A scheme is refused exactly when it has one of the faults above, and otherwise holds what you
+  gave. A refusal names a fault that the scheme really has, and the criterion or category that has
+  it.
+- `Share(part, whole)` is refused exactly when it isn't from 0 to 1 or `whole` isn't positive, and
+  an item exactly when it has the wrong number of scores. Those refusals hold the numbers at fault.
 - A share has the value that you gave, in lowest terms, so two shares are `==` exactly when their
   values are equal. It prints without rounding: like 60% if it's a whole percentage, and otherwise
   like 2/3. Its `to_float()` is from 0 to 1, and right to about 15 decimal places.
@@ -254,7 +257,8 @@ and functions that they describe.
 - Schemes with 200,000 criteria, 200,000 boundaries or 1,000 of each are graded within loose limits
   on time and memory, with or without boundaries' own veto gaps. So is an item with 100,000 bands.
 - A program that says `must not panic` and `must terminate` can call every function.
-- The example above and the demo print what they should, and the surprising results are as described.
+- The example above and the demo print what they should, and the surprising results are as
+  described.
 
-Grades are also tested against a plain model, on generated schemes. The time for a million grades was
-measured by hand.
+Grades are also tested against a plain model, on generated schemes. The time for a million grades
+was measured by hand.
