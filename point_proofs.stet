@@ -89,7 +89,6 @@ proof fn points_are_exact(points: [Int], criteria: [Criterion], unit: Int, multi
   total = rules.total_weight(criteria)
 
   total_of_points(points, criteria, unit, multiple)
-  rescaling(total, total, unit, multiple)
   prove every at, criterion in criteria {
     points[at] >= 0
       and points[at] * total == criterion.weight.units * points.sum()

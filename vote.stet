@@ -78,12 +78,18 @@ pub fn hold(
     // The points given so far are worth exactly the weight that the rules give.
     invariant is_the_tally(given, criteria, points, scores, reference, at)
 
-    // Each list is right for the criteria so far.
+    // The partial supports are right for the criteria so far.
     invariant are_the_partial_supports(partly_in_favor, criteria, scores, reference, at)
+
+    // So are the names of those in favor.
     invariant in_favor
       == rules.names(criteria, at, i => rules.agrees(criteria, scores, reference, i))
+
+    // So are the names of those against, which include any that veto.
     invariant against
       == rules.names(criteria, at, i => rules.objects(criteria, scores, reference, i))
+
+    // Only the vetoes depend on a boundary's own veto gaps, which the rules have by name.
     invariant every own: List<VetoGap> {
       if own_veto_gaps.stand_for(criteria, own) {
         vetoes == rules.names(criteria, at, i => rules.vetoes(criteria, own, scores, reference, i))

@@ -69,9 +69,6 @@ proof fn no_remainder(own_points: Int, fraction: Share, support: Fraction) {
 
   spec added = own_points * fraction.part / fraction.whole
   claim added * support.whole == own_points * support.part and 0 <= added <= own_points
-
-  step = own_points / support.whole
-  multiply_both_sides(fraction.part * support.whole, support.part * fraction.whole, step)
 }
 
 proof fn reducing_keeps_worth(
